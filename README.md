@@ -1,0 +1,3 @@
+# climber
+
+A Stet package that finds the number of workers that gives a pool the most throughput.
