@@ -1,0 +1,65 @@
+fn starting_at(start: Int) -> Climber {
+  Climber.new(Settings { min_workers: 1, max_workers: 100, start })
+}
+
+// Reports an interval in which the pool followed its advice and had work waiting.
+fn Climber.report_busy(edit self, completed: Size) -> Advice {
+  @report(Interval { completed, backlog: 1, workers: @workers() })
+}
+
+fn first_counts(settings: Settings, count: Size) -> List<Int> {
+  var climber = Climber.new(settings), counts = List<Int>()
+  for _ in 0..count {
+    counts.push(climber.workers())
+    _ = climber.report_busy(100)
+  }
+
+  counts
+}
+
+test "the count follows a square wave around the center" {
+  settings = Settings { min_workers: 1, max_workers: 100, start: 50 }
+  expect first_counts(settings, 8) == [45, 55, 55, 45, 45, 55, 55, 45]
+  expect first_counts(Settings { ..settings, wobble_percent: 20 }, 2) == [40, 60]
+  expect first_counts(Settings { ..settings, start: 4 }, 2) == [3, 5]
+}
+
+test "a bound cuts the wave short" {
+  expect first_counts(Settings { min_workers: 30, max_workers: 99 }, 2) == [30, 33]
+  expect first_counts(Settings { min_workers: 1, max_workers: 52, start: 50 }, 2) == [45, 52]
+  expect first_counts(Settings { min_workers: 1, max_workers: 2 }, 2) == [1, 2]
+}
+
+test "equal bounds leave one count" {
+  var climber = Climber.new(Settings { min_workers: 7, max_workers: 7 })
+  for completed in 0..100 {
+    advice = climber.report_busy(completed)
+    expect advice.workers == 7 and advice.reason == :no_room
+  }
+}
+
+test "settings that make no sense are refused" {
+  good = Settings { min_workers: 2, max_workers: 8 }
+  expect Climber.new(Settings { ..good, min_workers: each(0, -1) }) fails :min_below_one
+  expect Climber.new(Settings { ..good, max_workers: 1 }) fails :max_below_min
+  expect Climber.new(Settings { ..good, start: each(1, 9) }) fails :start_out_of_bounds
+  expect Climber.new(Settings { ..good, wobble_percent: each(0, 101) }) fails :wobble_out_of_range
+}
+
+test "the wave waits while there's no backlog" {
+  var climber = starting_at(50)
+  for _ in 0..10 {
+    advice = climber.report(Interval { completed: 100, backlog: 0, workers: 45 })
+    expect advice.workers == 45 and advice.reason == :no_backlog
+  }
+
+  expect climber.report_busy(100).workers == 55
+}
+
+test "advice is repeated until it's applied" {
+  var climber = starting_at(50)
+  advice =
+    climber.report(Interval { completed: 100, backlog: each(0, 9), workers: each(0, 44, 46, 500) })
+  expect advice.workers == 45 and advice.reason == :not_applied
+  expect climber.report_busy(100).workers == 55
+}

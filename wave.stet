@@ -1,0 +1,17 @@
+// The square wave that the recommended count follows.
+
+pub type Side = low | high
+
+// A cycle is low, high, high, low. Both sides have the same midpoint in time, so a steady drift in
+// the workload favors neither.
+pub const beats_per_cycle = 4
+
+pub type Wave { beat: Int = 0 } where 0 <= beat < beats_per_cycle
+
+pub fn Wave.new() -> Wave { Wave {} }
+
+pub fn Wave.side(self) -> Side {
+  if @beat is 1 | 2 { :high } else { :low }
+}
+
+pub fn Wave.advance(edit self) { @beat = (@beat + 1) % beats_per_cycle }
