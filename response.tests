@@ -1,0 +1,85 @@
+import random
+import ./wave { Wave }
+
+// Takes a reading after each round, of a throughput that depends on the beat and the wave's side.
+fn readings(rounds: Size, throughput: fn(Int, F64) -> F64) -> List<Reading> {
+  var record = Record.new(), wave = Wave.new(), found = List<Reading>()
+  for beat in 0..rounds * 32 {
+    sign = if wave.side() is :high { 1.0 } else { -1.0 }
+    if record.add(wave.side(), throughput(beat, sign)) is some(reading) { found.push(reading) }
+    wave.advance()
+  }
+
+  expect found.size == rounds
+  found
+}
+
+fn findings(rounds: Size, throughput: fn(Int, F64) -> F64) -> List<Finding> {
+  readings(rounds, throughput).map(reading => reading.finding)
+}
+
+test "a clean response is clear after one round" {
+  expect findings(1, (_, sign) => 1000.0 + 50.0 * sign) == [:more_is_better]
+  expect findings(1, (_, sign) => 1000.0 - 50.0 * sign) == [:fewer_is_better]
+  expect readings(1, (_, sign) => 1000.0 + 50.0 * sign)[0].confidence > 0.99
+}
+
+test "a steady drift is no response" {
+  slope = each(-20.0, 0.0, 20.0)
+  expect readings(4, (beat, _) => 9000.0 + slope * F64(beat))
+    .all(reading => reading.confidence == 0.0)
+}
+
+test "a steep drift doesn't hide a response" {
+  expect findings(1, (beat, sign) => 90_000.0 - 500.0 * F64(beat) + 10.0 * sign)
+    == [:more_is_better]
+}
+
+test "one job more in each cycle could be rounding" {
+  expect findings(1, (beat, sign) => if beat % 2 == 0 and sign > 0.0 { 3.0 } else { 2.0 })
+    == [:unclear]
+}
+
+test "a faint response is heard in a longer window" {
+  var rng = random.new(1)
+  found = findings(16, (_, sign) => 1000.0 + 40.0 * sign + 100.0 * rng.normal())
+  expect found[0] == :unclear and found[15] == :more_is_better
+}
+
+test "a loud rhythm that's far from the wave's doesn't hide a response" {
+  found =
+    findings(16, (beat, sign) => 1000.0 + 20.0 * sign + 400.0 * (2.0 * pi * F64(beat) / 7.0).sin())
+  expect found[15] == :more_is_better
+}
+
+test "the latest round outweighs a long past" {
+  found =
+    findings(16, (beat, sign) => 1000.0 + if beat < 15 * 32 { 90.0 * sign } else { -9.0 * sign })
+  expect found[14] == :more_is_better and found[15] == :fewer_is_better
+}
+
+test "noise alone is unclear" {
+  var rng = random.new(each(1..=4))
+  expect findings(100, (_, _) => 1000.0 + 200.0 * rng.normal()).all(found => found == :unclear)
+}
+
+// Seven neighbors are all that eight cycles have, so the measurement is then the textbook's t-test.
+test "one round agrees with a plain t-test" (seed: u32, gain: u8) {
+  var rng = random.new(seed), contrasts = [0.0; 8]
+  reading = readings(1, (beat, sign) => {
+    throughput = 1000.0 + F64(gain) * sign + 100.0 * rng.normal()
+    contrasts[beat / 4] += sign * throughput
+    throughput
+  })[0]
+
+  mean = contrasts.sum() / 8.0
+  t = mean / (contrasts.sum(contrast => (contrast - mean).powi(2)) / 7.0 / 8.0).sqrt()
+  expect reading.confidence.is_near(t * t / (t * t + 10.2 * 10.2), 1e-9)
+  expect (reading.finding == :more_is_better) == (t > 10.2)
+}
+
+test "old cycles are forgotten" {
+  var record = Record.new()
+  for _ in 0..2000 { _ = record.add(:low, 1.0) }
+  expect record.contrasts.size == 128
+}
