@@ -1,11 +1,14 @@
 // Finds the number of workers that gives a pool the most throughput.
 //
 // Run `workers()` workers for an interval, `report` how it went, and repeat. The advice
-// wobbles around a center in a small square wave.
+// wobbles around a center in a small square wave, and the center moves when throughput follows
+// that wave clearly.
 
 pub module
 
-import ./wave { Side, Wave }
+import ./response { Reading, Record }
+import ./stride { Direction, Stride }
+import ./wave { Wave }
 
 must not panic
 
@@ -42,11 +45,16 @@ pub data Interval {
   workers: Size,
 }
 
-pub table Reason | explanation: Str {
-  measuring      | "the wave goes on while the response is measured"
-  no_backlog     | "no work was waiting, so the interval was left out"
-  not_applied    | "the pool didn't run the recommended count, so the interval was left out"
-  no_room        | "the bounds allow only one count"
+pub table Reason  | explanation: Str {
+  measuring       | "the wave goes on while the response is measured"
+  more_is_better  | "throughput rose with the wave, so the center rose"
+  fewer_is_better | "throughput fell as the wave rose, so the center fell"
+  lost_in_noise   | "no response stood out from the noise, so the center stayed"
+  at_maximum      | "more workers would be better, but the center is at max_workers"
+  at_minimum      | "fewer workers would be better, but the center is at min_workers"
+  no_backlog      | "no work was waiting, so the interval was left out"
+  not_applied     | "the pool didn't run the recommended count, so the interval was left out"
+  no_room         | "the bounds allow only one count"
 }
 
 pub data Advice {
@@ -54,6 +62,9 @@ pub data Advice {
   workers: Int,
   // The best count found so far, which `workers` wobbles around.
   center: Int,
+  // How clearly throughput followed the wave in the latest measurement, from 0 to 1. The response
+  // is clear if this is above one half.
+  confidence: F64,
   reason: Reason,
 }
 
@@ -62,7 +73,10 @@ pub type Climber {
   pub readonly max_workers: Int,
   pub readonly center: Int,
   wobble_percent: Int,
-  wave: Wave,
+  wave: Wave = Wave.new(),
+  record: Record = Record.new(),
+  stride: Stride = Stride.new(),
+  confidence: F64 = 0.0,
 }
   claim 1 <= @min_workers <= @center <= @max_workers
   claim 1 <= @wobble_percent <= 100
@@ -89,14 +103,14 @@ pub fn Climber.new(settings: Settings) -> Climber fails BadSettings {
   if max_workers < min_workers { fail :max_below_min }
   if not (min_workers <= center <= max_workers) { fail :start_out_of_bounds }
   if not (1 <= wobble_percent <= 100) { fail :wobble_out_of_range }
-  Climber { min_workers, max_workers, center, wobble_percent, wave: Wave.new() }
+  Climber { min_workers, max_workers, center, wobble_percent }
 }
 
 // The count that is recommended now. Start the pool with this many.
 pub fn Climber.workers(self) -> Int {
   claim @min_workers <= result <= @max_workers
 
-  @workers_on(@wave.side())
+  @toward(if @wave.side() is :high { :up } else { :down }, @wobble())
 }
 
 // Takes in one interval, and says how many workers to run in the next.
@@ -114,6 +128,12 @@ pub fn Climber.report(edit self, interval: Interval) -> Advice {
   claim (result.reason is :not_applied) == (interval.workers != (old self).workers())
   claim if result.reason is :no_backlog { interval.backlog == 0 }
 
+  // The center rises only on a clear response, and the reason says which way it went.
+  claim if @center > old @center { result.confidence > 0.5 }
+  claim (@center > old @center) == (result.reason is :more_is_better)
+  claim (@center < old @center) == (result.reason is :fewer_is_better)
+  claim if result.reason is :lost_in_noise { result.confidence <= 0.5 }
+
   if interval.workers != @workers() { return @advice(:not_applied) }
 
   // An idle pool's throughput shows how much work came in, and not how much it could do. The wave
@@ -121,20 +141,59 @@ pub fn Climber.report(edit self, interval: Interval) -> Advice {
   if interval.backlog == 0 { return @advice(:no_backlog) }
   if @min_workers == @max_workers { return @advice(:no_room) }
 
+  is_round_over = @record.add(@wave.side(), F64(interval.completed))
   @wave.advance()
-  @advice(:measuring)
+  if not is_round_over { return @advice(:measuring) }
+
+  reading = @record.read(@depth())
+  @confidence = reading.confidence
+  reason = @follow(reading)
+  @advice(reason)
+}
+
+fn Climber.follow(edit self, reading: Reading) -> Reason {
+  match reading.finding {
+    :unclear => :lost_in_noise
+    :more_is_better if @center == @max_workers => :at_maximum
+    :fewer_is_better if @center == @min_workers => :at_minimum
+    :more_is_better => {
+      @move(:up, reading.steepness)
+      :more_is_better
+    }
+    :fewer_is_better => {
+      @move(:down, reading.steepness)
+      :fewer_is_better
+    }
+  }
+}
+
+fn Climber.move(edit self, direction: Direction, steepness: F64) {
+  distance = @stride.next(direction, @center, @wobble(), steepness)
+  @center = @toward(direction, distance)
+
+  // What was seen at the old center says nothing about the new one.
+  @record = Record.new()
 }
 
 fn Climber.advice(self, reason: Reason) -> Advice {
-  Advice { workers: @workers(), center: @center, reason }
+  Advice { workers: @workers(), center: @center, confidence: @confidence, reason }
 }
 
 // How far the wave goes to each side of the center, where no bound is in its way.
 fn Climber.wobble(self) -> Int { max(1, Int(i128(@center) * @wobble_percent / 100)) }
 
-fn Climber.workers_on(self, side: Side) -> Int {
-  match side {
-    :low => @center - min(@wobble(), @center - @min_workers)
-    :high => @center + min(@wobble(), @max_workers - @center)
+fn Climber.depth(self) -> F64 {
+  high = @toward(:up, @wobble())
+  low = @toward(:down, @wobble())
+  F64(high - low) / (F64(high) + F64(low))
+}
+
+// The count that is `distance` from the center, or the bound that comes first.
+fn Climber.toward(self, direction: Direction, distance: Int) -> Int {
+  require distance >= 1
+
+  match direction {
+    :down => @center - min(distance, @center - @min_workers)
+    :up => @center + min(distance, @max_workers - @center)
   }
 }

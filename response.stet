@@ -27,59 +27,73 @@ pub data Reading {
   finding: Finding,
   // From 0 to 1. It's above one half when the response beats its neighbors by the margin.
   confidence: F64,
+  // By how many percent throughput changes, in either direction, for one percent more workers.
+  // It's 0 if that's unclear.
+  steepness: F64,
 }
+
+// The contrast is the throughput on the wave's high side less that on its low side, and the total
+// is their sum.
+data Cycle { contrast: F64 = 0.0, total: F64 = 0.0 }
 
 // The throughput that has been seen since the center last moved.
 pub type Record {
-  // For each cycle, oldest first, the throughput on its high side less that on its low side.
-  contrasts: List<F64> = [],
-  open_contrast: F64 = 0.0,
+  cycles: List<Cycle> = [],  // The oldest is first.
+  open_cycle: Cycle = Cycle {},
   beats_in_round: Int = 0,
 } where 0 <= beats_in_round < cycles_per_round * beats_per_cycle
 
 pub fn Record.new() -> Record { Record {} }
 
-// Adds one beat of the wave. Returns a reading if that completes a round.
-pub fn Record.add(edit self, side: Side, throughput: F64) -> Reading? {
-  @open_contrast += if side is :high { throughput } else { -throughput }
+// Adds one beat of the wave. Returns true if that completes a round.
+pub fn Record.add(edit self, side: Side, throughput: F64) -> Bool {
+  @open_cycle.contrast += if side is :high { throughput } else { -throughput }
+  @open_cycle.total += throughput
   @beats_in_round = (@beats_in_round + 1) % (cycles_per_round * beats_per_cycle)
   if @beats_in_round % beats_per_cycle == 0 {
-    @contrasts.push(replace(edit @open_contrast, 0.0))
-    if @contrasts.size > Window.longest.cycles { _ = @contrasts.remove(0) }
+    @cycles.push(replace(edit @open_cycle, Cycle {}))
+    if @cycles.size > Window.longest.cycles { _ = @cycles.remove(0) }
   }
 
-  if @beats_in_round == 0 { @read() } else { none }
+  @beats_in_round == 0
 }
 
-// The shortest window with a clear response decides, since the workload may have changed during a
-// longer one.
-fn Record.read(self) -> Reading {
+// `depth` is the wave's (high - low) / (high + low). The shortest window with a clear response
+// decides, since the workload may have changed during a longer one.
+pub fn Record.read(self, depth: F64) -> Reading {
   var best_confidence = 0.0
   for window in Window.all {
-    if window.cycles > @contrasts.size { break }
-    contrasts = @contrasts.last_items(window.cycles)
-    response = strength(contrasts, 0)
-    confidence = confidence_in(response, window.margin * noise(contrasts, window.neighbors))
+    if window.cycles > @cycles.size { break }
+    cycles = @cycles.last_items(window.cycles)
+    response = strength(cycles, 0)
+    confidence = confidence_in(response, window.margin * noise(cycles, window.neighbors))
     if confidence > 0.5 {
+      finding: Finding = if response > 0.0 { :more_is_better } else { :fewer_is_better }
       return Reading {
-        finding: if response > 0.0 { :more_is_better } else { :fewer_is_better },
+        finding,
         confidence,
+        steepness: response.abs() / full_response(cycles, depth),
       }
     }
 
     if confidence > best_confidence { best_confidence = confidence }
   }
 
-  Reading { finding: :unclear, confidence: best_confidence }
+  Reading { finding: :unclear, confidence: best_confidence, steepness: 0.0 }
+}
+
+// What the response would be if throughput were in proportion to the worker count.
+fn full_response(cycles: [Cycle], depth: F64) -> F64 {
+  depth * cycles.sum(cycle => cycle.total) / F64(cycles.size)
 }
 
 // How strongly throughput follows a rhythm that gains or loses `slips` half cycles on the wave
 // during this window. With no slips, that is the wave's own rhythm.
-fn strength(contrasts: [F64], slips: Int) -> F64 {
-  size = F64(contrasts.size)
+fn strength(cycles: [Cycle], slips: Int) -> F64 {
+  size = F64(cycles.size)
   var sum = 0.0
-  for at, contrast in contrasts {
-    sum += contrast * (pi * F64(slips) * (F64(at) + 0.5) / size).cos()
+  for at, cycle in cycles {
+    sum += cycle.contrast * (pi * F64(slips) * (F64(at) + 0.5) / size).cos()
   }
 
   sum / size
@@ -87,12 +101,12 @@ fn strength(contrasts: [F64], slips: Int) -> F64 {
 
 // The strength that the wave's own rhythm would have by chance. Nothing drives its neighbors, so
 // whatever they hold is noise.
-fn noise(contrasts: [F64], neighbors: Int) -> F64 {
+fn noise(cycles: [Cycle], neighbors: Int) -> F64 {
   var power = 0.0
 
   // A cosine picks up half as much of the noise's power as a constant does.
-  for slips in 1..=neighbors { power += 2.0 * strength(contrasts, slips).powi(2) }
-  max(power / F64(neighbors), rounding_noise.powi(2) / F64(contrasts.size)).sqrt()
+  for slips in 1..=neighbors { power += 2.0 * strength(cycles, slips).powi(2) }
+  max(power / F64(neighbors), rounding_noise.powi(2) / F64(cycles.size)).sqrt()
 }
 
 fn confidence_in(response: F64, threshold: F64) -> F64 {

@@ -6,7 +6,7 @@ fn readings(rounds: Size, throughput: fn(Int, F64) -> F64) -> List<Reading> {
   var record = Record.new(), wave = Wave.new(), found = List<Reading>()
   for beat in 0..rounds * 32 {
     sign = if wave.side() is :high { 1.0 } else { -1.0 }
-    if record.add(wave.side(), throughput(beat, sign)) is some(reading) { found.push(reading) }
+    if record.add(wave.side(), throughput(beat, sign)) { found.push(record.read(depth: 0.1)) }
     wave.advance()
   }
 
@@ -22,6 +22,11 @@ test "a clean response is clear after one round" {
   expect findings(1, (_, sign) => 1000.0 + 50.0 * sign) == [:more_is_better]
   expect findings(1, (_, sign) => 1000.0 - 50.0 * sign) == [:fewer_is_better]
   expect readings(1, (_, sign) => 1000.0 + 50.0 * sign)[0].confidence > 0.99
+}
+
+test "steepness compares the response with the depth of the wave" {
+  expect readings(1, (_, sign) => 1000.0 + 100.0 * sign)[0].steepness.is_near(1.0, 1e-12)
+  expect readings(1, (_, sign) => 1000.0 - 25.0 * sign)[0].steepness.is_near(0.25, 1e-12)
 }
 
 test "a steady drift is no response" {
@@ -81,5 +86,5 @@ test "one round agrees with a plain t-test" (seed: u32, gain: u8) {
 test "old cycles are forgotten" {
   var record = Record.new()
   for _ in 0..2000 { _ = record.add(:low, 1.0) }
-  expect record.contrasts.size == 128
+  expect record.cycles.size == 128
 }

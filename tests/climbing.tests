@@ -1,0 +1,67 @@
+import climber { Climber, Settings }
+import random
+import ./pools { hill, ridge, run, starting_at }
+
+test "it finds the top of a hill, from below or above, and stays there" {
+  best = each(4, 24, 300)
+  var climber = starting_at(each(1, 1000))
+  history = run(edit climber, 3000, (_, workers) => hill(best, workers))
+  expect history[1000..].all(advice => hill(best, advice.center) >= 0.96 * hill(best, best))
+}
+
+test "it settles at a sharp peak, and doesn't keep jumping over it" {
+  best = each(10, 37, 100, 400)
+  var climber = starting_at(each(1, 1000))
+  history = run(edit climber, 3000, (_, workers) => ridge(best, workers))
+  expect history[1000..].all(advice => (advice.center - best).abs() <= max(1, best / 8))
+}
+
+test "it finds the top through noise" {
+  var rng = random.new(each(1..=8)), climber = starting_at(each(1, 500))
+  history = run(edit climber, 4000, (_, workers) => hill(40, workers) * (1.0 + 0.05 * rng.normal()))
+  expect history[3000..].all(advice => hill(40, advice.center) >= 0.95 * hill(40, 40))
+}
+
+test "it follows the peak when the workload changes" {
+  var rng = random.new(each(1..=4)), climber = starting_at(1)
+  for best in [20, 150, 8, 60] {
+    _ = run(edit climber, 2500, (_, workers) => hill(best, workers) * (1.0 + 0.03 * rng.normal()))
+    expect hill(best, climber.center) >= 0.95 * hill(best, best)
+  }
+}
+
+test "it finds the top while the work slowly gets harder and easier" {
+  var climber = starting_at(1)
+  _ = run(
+    edit climber,
+    3000,
+    (at, workers) => hill(40, workers) * (1.0 + 0.5 * (F64(at) / 50.0).sin()),
+  )
+  expect hill(40, climber.center) >= 0.98 * hill(40, 40)
+}
+
+test "it stops at a bound, and says so" {
+  var climber = Climber.new(Settings { min_workers: 10, max_workers: 20 })
+  last = run(edit climber, 320, (_, workers) => hill(100, workers))[319]
+  expect last.center == 20 and last.reason == :at_maximum and last.confidence > 0.5
+
+  later = run(edit climber, 320, (_, workers) => hill(2, workers))[319]
+  expect later.center == 10 and later.reason == :at_minimum and later.confidence > 0.5
+}
+
+test "the center moves after 32 intervals, and the advice says why" {
+  var climber = starting_at(50)
+  history = run(edit climber, 33, (_, workers) => 100.0 * F64(workers))
+  expect history[..31].all(
+    advice => advice.reason == :measuring and advice.center == 50 and advice.confidence == 0.0
+  )
+  expect history[31].reason == :more_is_better and history[31].center == 55
+  expect history[32].reason == :measuring and history[32].confidence == history[31].confidence
+}
+
+test "noise alone doesn't raise the center" {
+  var rng = random.new(each(1..=8)), climber = starting_at(50)
+  history = run(edit climber, 4096, (_, _) => 1000.0 + 200.0 * rng.normal())
+  expect history.all(advice => advice.center <= 50 and advice.confidence <= 0.5)
+  expect history[4095].reason == :lost_in_noise
+}

@@ -1,0 +1,35 @@
+// Made-up pools for the other tests, which see only what a user of the package would.
+import climber { Advice, Climber, Interval, Settings }
+
+// Gunther's universal scalability law: a smooth hill whose top is at `best` workers.
+pub fn hill(best: Int, workers: Int) -> F64 {
+  n = F64(workers)
+  1000.0 * n / (1.0 + n * n / F64(best * best))
+}
+
+// Each worker adds as much as the last, up to `best`, and then throughput falls steeply. The
+// unit is small enough that whole numbers still show a slope at the far end.
+pub fn ridge(best: Int, workers: Int) -> F64 {
+  1e6 * F64(min(workers, best)) * min(1.0, F64(best) / F64(workers)).powi(2)
+}
+
+pub fn starting_at(start: Int) -> Climber {
+  Climber.new(Settings { min_workers: 1, max_workers: 1000, start })
+}
+
+// Runs a pool that obeys its advice and always has work waiting. `throughput` is given the
+// interval's number and its worker count.
+pub fn run(
+  edit climber: Climber,
+  intervals: Size,
+  throughput: fn(Int, Int) -> F64,
+) -> List<Advice> {
+  var history = List<Advice>()
+  for at in 0..intervals {
+    workers = climber.workers()
+    completed = throughput(at, workers).round().to_int_clamped(0, 1 << 56)
+    history.push(climber.report(Interval { completed, backlog: 1, workers }))
+  }
+
+  history
+}
