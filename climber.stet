@@ -47,6 +47,7 @@ pub data Interval {
 
 pub table Reason  | explanation: Str {
   measuring       | "the wave goes on while the response is measured"
+  confirming      | "the wave was turned over, to check a finding before the center moves"
   more_is_better  | "throughput rose with the wave, so the center rose"
   fewer_is_better | "throughput fell as the wave rose, so the center fell"
   lost_in_noise   | "no response stood out from the noise, so the center stayed"
@@ -77,6 +78,7 @@ pub type Climber {
   record: Record = Record.new(),
   stride: Stride = Stride.new(),
   confidence: F64 = 0.0,
+  last_finding: Direction? = none,
 }
   claim 1 <= @min_workers <= @center <= @max_workers
   claim 1 <= @wobble_percent <= 100
@@ -152,27 +154,27 @@ pub fn Climber.report(edit self, interval: Interval) -> Advice {
 }
 
 fn Climber.follow(edit self, reading: Reading) -> Reason {
-  match reading.finding {
-    :unclear => :lost_in_noise
-    :more_is_better if @center == @max_workers => :at_maximum
-    :fewer_is_better if @center == @min_workers => :at_minimum
-    :more_is_better => {
-      @move(:up, reading.steepness)
-      :more_is_better
-    }
-    :fewer_is_better => {
-      @move(:down, reading.steepness)
-      :fewer_is_better
-    }
+  direction: Direction = match reading.finding {
+    :unclear => return :lost_in_noise
+    :more_is_better => :up
+    :fewer_is_better => :down
   }
-}
 
-fn Climber.move(edit self, direction: Direction, steepness: F64) {
-  distance = @stride.next(direction, @center, @wobble(), steepness)
-  @center = @toward(direction, distance)
-
-  // What was seen at the old center says nothing about the new one.
+  // Background load that has the wave's own rhythm looks just like a response, but it doesn't turn
+  // over when the wave does. So the center moves only when two findings in a row agree, with the
+  // wave one way up for the first and the other way up for the second.
+  is_confirmed = @last_finding == direction
+  @last_finding = direction
+  @wave.turn_over()
   @record = Record.new()
+
+  if not is_confirmed { return :confirming }
+  if direction == :up and @center == @max_workers { return :at_maximum }
+  if direction == :down and @center == @min_workers { return :at_minimum }
+
+  distance = @stride.next(direction, @center, @wobble(), reading.steepness)
+  @center = @toward(direction, distance)
+  if direction == :up { :more_is_better } else { :fewer_is_better }
 }
 
 fn Climber.advice(self, reason: Reason) -> Advice {

@@ -24,6 +24,16 @@ test "the count follows a square wave around the center" {
   expect first_counts(Settings { ..settings, start: 4 }, 2) == [3, 5]
 }
 
+test "the wave turns over after a finding" {
+  var climber = starting_at(50), counts = List<Int>()
+  for _ in 0..40 {
+    counts.push(climber.workers())
+    _ = climber.report_busy(100 * climber.workers())
+  }
+
+  expect counts[28..] == [45, 55, 55, 45, 55, 45, 45, 55, 55, 45, 45, 55]
+}
+
 test "a bound cuts the wave short" {
   expect first_counts(Settings { min_workers: 30, max_workers: 99 }, 2) == [30, 33]
   expect first_counts(Settings { min_workers: 1, max_workers: 52, start: 50 }, 2) == [45, 52]

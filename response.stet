@@ -36,7 +36,7 @@ pub data Reading {
 // is their sum.
 data Cycle { contrast: F64 = 0.0, total: F64 = 0.0 }
 
-// The throughput that has been seen since the center last moved.
+// The throughput that has been seen since the last finding.
 pub type Record {
   cycles: List<Cycle> = [],  // The oldest is first.
   open_cycle: Cycle = Cycle {},

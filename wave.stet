@@ -6,12 +6,15 @@ pub type Side = low | high
 // the workload favors neither.
 pub const beats_per_cycle = 4
 
-pub type Wave { beat: Int = 0 } where 0 <= beat < beats_per_cycle
+pub type Wave { beat: Int = 0, is_upright: Bool = true } where 0 <= beat < beats_per_cycle
 
 pub fn Wave.new() -> Wave { Wave {} }
 
 pub fn Wave.side(self) -> Side {
-  if @beat is 1 | 2 { :high } else { :low }
+  if (@beat is 1 | 2) == @is_upright { :high } else { :low }
 }
 
 pub fn Wave.advance(edit self) { @beat = (@beat + 1) % beats_per_cycle }
+
+// Swaps the sides of all the beats to come.
+pub fn Wave.turn_over(edit self) { @is_upright = not @is_upright }

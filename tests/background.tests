@@ -1,0 +1,48 @@
+// Background load that has a rhythm of its own, such as a job that runs on a timer.
+import math { tau }
+import random
+import ./pools { hill, run, starting_at }
+
+test "a regular burst doesn't raise the center" {
+  period = each(2..=64)
+  for offset in 0..4 {
+    var rng = random.new(period), climber = starting_at(50)
+    history = run(edit climber, 1024, (at, _) => {
+      burst = if (at + offset) % period == 0 { 500.0 } else { 0.0 }
+      1000.0 + burst + 10.0 * rng.normal()
+    })
+
+    expect history.all(advice => advice.reason != :more_is_better)
+  }
+}
+
+test "a regular swell doesn't raise the center" {
+  period = each(2..=64)
+  for offset in 0..4 {
+    var rng = random.new(period), climber = starting_at(50)
+    history = run(edit climber, 1024, (at, _) => {
+      1000.0 + 300.0 * (tau * F64(at + offset) / F64(period)).sin() + 10.0 * rng.normal()
+    })
+
+    expect history.all(advice => advice.reason != :more_is_better)
+  }
+}
+
+test "it finds the top beside a loud swell" {
+  period = each(3.0, 5.0, 7.0, 12.0, 60.0)
+  var climber = starting_at(each(5, 200))
+  _ = run(
+    edit climber,
+    8000,
+    (at, workers) => hill(40, workers) * (1.0 + 0.4 * (tau * F64(at) / period).sin()),
+  )
+  expect hill(40, climber.center) >= 0.95 * hill(40, 40)
+}
+
+test "a background that copies the wave exactly doesn't move the center" {
+  swing = each(-100.0, 100.0)
+  var climber = starting_at(50)
+  history =
+    run(edit climber, 4000, (at, _) => if at % 4 is 1 | 2 { 1000.0 + swing } else { 1000.0 })
+  expect history.all(advice => advice.center == 50)
+}
