@@ -50,9 +50,10 @@ pub table Reason  | explanation: Str {
   confirming      | "the wave was turned over, to check a finding before the center moves"
   more_is_better  | "throughput rose with the wave, so the center rose"
   fewer_is_better | "throughput fell as the wave rose, so the center fell"
+  no_gain         | "a long, quiet measurement showed no gain from more workers, so the center fell"
   lost_in_noise   | "no response stood out from the noise, so the center stayed"
   at_maximum      | "more workers would be better, but the center is at max_workers"
-  at_minimum      | "fewer workers would be better, but the center is at min_workers"
+  at_minimum      | "fewer workers would do at least as well, but the center is at min_workers"
   no_backlog      | "no work was waiting, so the interval was left out"
   not_applied     | "the pool didn't run the recommended count, so the interval was left out"
   no_room         | "the bounds allow only one count"
@@ -133,7 +134,7 @@ pub fn Climber.report(edit self, interval: Interval) -> Advice {
   // The center rises only on a clear response, and the reason says which way it went.
   claim if @center > old @center { result.confidence > 0.5 }
   claim (@center > old @center) == (result.reason is :more_is_better)
-  claim (@center < old @center) == (result.reason is :fewer_is_better)
+  claim (@center < old @center) == (result.reason is :fewer_is_better | :no_gain)
   claim if result.reason is :lost_in_noise { result.confidence <= 0.5 }
 
   if interval.workers != @workers() { return @advice(:not_applied) }
@@ -157,7 +158,8 @@ fn Climber.follow(edit self, reading: Reading) -> Reason {
   direction: Direction = match reading.finding {
     :unclear => return :lost_in_noise
     :more_is_better => :up
-    :fewer_is_better => :down
+    // A plateau may hide a peak at fewer workers, and if it doesn't, they do just as well.
+    :fewer_is_better | :flat => :down
   }
 
   // Background load that has the wave's own rhythm looks just like a response, but it doesn't turn
@@ -174,6 +176,7 @@ fn Climber.follow(edit self, reading: Reading) -> Reason {
 
   distance = @stride.next(direction, @center, @wobble(), reading.steepness)
   @center = @toward(direction, distance)
+  if reading.finding == :flat { return :no_gain }
   if direction == :up { :more_is_better } else { :fewer_is_better }
 }
 

@@ -21,14 +21,17 @@ pub const cycles_per_round = 8
 // it. Without this floor, a slow pool's rounding could pass for a response with no noise at all.
 const rounding_noise = 1.0
 
-pub type Finding = more_is_better | fewer_is_better | unclear
+// Throughput is only called flat if a slope of this steepness would have been clear.
+const gentle_steepness = 0.2
+
+pub type Finding = more_is_better | fewer_is_better | flat | unclear
 
 pub data Reading {
   finding: Finding,
   // From 0 to 1. It's above one half when the response beats its neighbors by the margin.
   confidence: F64,
   // By how many percent throughput changes, in either direction, for one percent more workers.
-  // It's 0 if that's unclear.
+  // If it's flat, this is the most that could have been missed, and if it's unclear, 0.
   steepness: F64,
 }
 
@@ -66,7 +69,8 @@ pub fn Record.read(self, depth: F64) -> Reading {
     if window.cycles > @cycles.size { break }
     cycles = @cycles.last_items(window.cycles)
     response = strength(cycles, 0)
-    confidence = confidence_in(response, window.margin * noise(cycles, window.neighbors))
+    threshold = window.margin * noise(cycles, window.neighbors)
+    confidence = confidence_in(response, threshold)
     if confidence > 0.5 {
       finding: Finding = if response > 0.0 { :more_is_better } else { :fewer_is_better }
       return Reading {
@@ -77,6 +81,14 @@ pub fn Record.read(self, depth: F64) -> Reading {
     }
 
     if confidence > best_confidence { best_confidence = confidence }
+
+    // Only the longest window may say this. Trying fewer workers costs throughput at the edge of a
+    // plateau, so it should be rare.
+    if window == :longest
+        and response <= 0.0
+        and threshold < gentle_steepness * full_response(cycles, depth) {
+      return Reading { finding: :flat, confidence: best_confidence, steepness: gentle_steepness }
+    }
   }
 
   Reading { finding: :unclear, confidence: best_confidence, steepness: 0.0 }

@@ -63,6 +63,15 @@ test "the latest round outweighs a long past" {
   expect found[14] == :more_is_better and found[15] == :fewer_is_better
 }
 
+test "throughput is flat only after a long, quiet measurement" {
+  found = findings(16, (_, _) => 1000.0)
+  expect found[..15].all(finding => finding == :unclear) and found[15] == :flat
+}
+
+test "a pool that completes nothing isn't flat" {
+  expect findings(20, (_, _) => 0.0).all(finding => finding == :unclear)
+}
+
 test "noise alone is unclear" {
   var rng = random.new(each(1..=4))
   expect findings(100, (_, _) => 1000.0 + 200.0 * rng.normal()).all(found => found == :unclear)

@@ -66,3 +66,27 @@ test "noise alone doesn't raise the center" {
   expect history.all(advice => advice.center <= 50 and advice.confidence <= 0.5)
   expect history[4095].reason == :lost_in_noise
 }
+
+test "it crosses a plateau to a peak at fewer workers" {
+  var rng = random.new(each(1..=4)), climber = starting_at(100)
+  history = run(
+    edit climber,
+    12_000,
+    (_, workers) => max(ridge(10, workers), 4e6) * (1.0 + 0.03 * rng.normal()),
+  )
+  expect history.any(advice => advice.reason == :no_gain)
+  expect 9 <= climber.center <= 11
+}
+
+test "it sheds workers that add nothing, and loses little by trying one fewer" {
+  var climber = starting_at(20)
+  history = run(edit climber, 20_000, (_, workers) => 1000.0 * F64(min(workers, 4)))[10_000..]
+  expect history.all(advice => advice.center is 4 | 5)
+  expect history.sum(advice => min(advice.workers, 4)) >= 4 * history.size * 99 / 100
+}
+
+test "loud noise doesn't wear the center down" {
+  var rng = random.new(each(1..=4)), climber = starting_at(50)
+  history = run(edit climber, 20_000, (_, _) => 1000.0 + 200.0 * rng.normal())
+  expect history.all(advice => advice.center == 50)
+}
