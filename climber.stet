@@ -34,6 +34,8 @@ BadSettings is Shown {
   }
 }
 
+pub type Length = Duration where it > 0s
+
 // What the pool did since the last report.
 pub data Interval {
   // The work that was finished, in any unit, such as jobs or bytes.
@@ -43,6 +45,8 @@ pub data Interval {
   backlog: Size,
   // How many workers really ran.
   workers: Size,
+  // How long it lasted. Leave this out if all of your intervals are equally long.
+  length: Length = 1s,
 }
 
 pub table Reason  | explanation: Str {
@@ -144,7 +148,8 @@ pub fn Climber.report(edit self, interval: Interval) -> Advice {
   if interval.backlog == 0 { return @advice(:no_backlog) }
   if @min_workers == @max_workers { return @advice(:no_room) }
 
-  is_round_over = @record.add(@wave.side(), F64(interval.completed))
+  is_round_over =
+    @record.add(@wave.side(), F64(interval.completed), interval.length.float_seconds())
   @wave.advance()
   if not is_round_over { return @advice(:measuring) }
 

@@ -73,3 +73,31 @@ test "advice is repeated until it's applied" {
   expect advice.workers == 45 and advice.reason == :not_applied
   expect climber.report_busy(100).workers == 55
 }
+
+test "a timer that runs late with more workers isn't taken for more throughput" {
+  var climber = starting_at(50)
+  for _ in 0..2000 {
+    ms = 1000 + 4 * climber.workers()
+    interval = Interval {
+      completed: 7 * ms,
+      backlog: 1,
+      workers: climber.workers(),
+      length: ms * 1ms,
+    }
+
+    expect climber.report(interval).center <= 50
+  }
+}
+
+test "equal intervals give the same counts, whatever their length" {
+  length = each(1us, 100ms, 24h)
+  var timed = starting_at(5), untimed = starting_at(5)
+  for _ in 0..2000 {
+    workers = timed.workers()
+    completed = min(workers, 30) / 2
+    advice = timed.report(Interval { completed, backlog: 1, workers, length })
+    expect advice.workers == untimed.report_busy(completed).workers
+  }
+
+  expect timed.center > 5
+}

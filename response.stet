@@ -17,10 +17,6 @@ table Window | cycles: Int | neighbors: Int | margin: F64 {
 // The response is measured after each round of this many cycles.
 pub const cycles_per_round = 8
 
-// Work is counted in whole units, so a cycle can be off by about one even if nothing else disturbs
-// it. Without this floor, a slow pool's rounding could pass for a response with no noise at all.
-const rounding_noise = 1.0
-
 // Throughput is only called flat if a slope of this steepness would have been clear.
 const gentle_steepness = 0.2
 
@@ -35,9 +31,15 @@ pub data Reading {
   steepness: F64,
 }
 
-// The contrast is the throughput on the wave's high side less that on its low side, and the total
-// is their sum.
-data Cycle { contrast: F64 = 0.0, total: F64 = 0.0 }
+data Cycle {
+  // The throughput on the wave's high side less that on its low side.
+  contrast: F64 = 0.0,
+  // The throughput on both sides together.
+  total: F64 = 0.0,
+  // Work is counted in whole units, so the contrast can be off by about one unit even if nothing
+  // disturbs it. This is the square of that error.
+  rounding: F64 = 0.0,
+}
 
 // The throughput that has been seen since the last finding.
 pub type Record {
@@ -49,9 +51,11 @@ pub type Record {
 pub fn Record.new() -> Record { Record {} }
 
 // Adds one beat of the wave. Returns true if that completes a round.
-pub fn Record.add(edit self, side: Side, throughput: F64) -> Bool {
+pub fn Record.add(edit self, side: Side, completed: F64, seconds: F64) -> Bool {
+  throughput = completed / seconds
   @open_cycle.contrast += if side is :high { throughput } else { -throughput }
   @open_cycle.total += throughput
+  @open_cycle.rounding += 1.0 / seconds.powi(2) / F64(beats_per_cycle)
   @beats_in_round = (@beats_in_round + 1) % (cycles_per_round * beats_per_cycle)
   if @beats_in_round % beats_per_cycle == 0 {
     @cycles.push(replace(edit @open_cycle, Cycle {}))
@@ -118,7 +122,10 @@ fn noise(cycles: [Cycle], neighbors: Int) -> F64 {
 
   // A cosine picks up half as much of the noise's power as a constant does.
   for slips in 1..=neighbors { power += 2.0 * strength(cycles, slips).powi(2) }
-  max(power / F64(neighbors), rounding_noise.powi(2) / F64(cycles.size)).sqrt()
+
+  // Without this floor, a slow pool's rounding could pass for a response with no noise at all.
+  rounding = cycles.sum(cycle => cycle.rounding) / F64(cycles.size).powi(2)
+  max(power / F64(neighbors), rounding).sqrt()
 }
 
 fn confidence_in(response: F64, threshold: F64) -> F64 {

@@ -6,7 +6,10 @@ fn readings(rounds: Size, throughput: fn(Int, F64) -> F64) -> List<Reading> {
   var record = Record.new(), wave = Wave.new(), found = List<Reading>()
   for beat in 0..rounds * 32 {
     sign = if wave.side() is :high { 1.0 } else { -1.0 }
-    if record.add(wave.side(), throughput(beat, sign)) { found.push(record.read(depth: 0.1)) }
+    if record.add(wave.side(), throughput(beat, sign), seconds: 1.0) {
+      found.push(record.read(depth: 0.1))
+    }
+
     wave.advance()
   }
 
@@ -94,6 +97,6 @@ test "one round agrees with a plain t-test" (seed: u32, gain: u8) {
 
 test "old cycles are forgotten" {
   var record = Record.new()
-  for _ in 0..2000 { _ = record.add(:low, 1.0) }
+  for _ in 0..2000 { _ = record.add(:low, 1.0, seconds: 1.0) }
   expect record.cycles.size == 128
 }
