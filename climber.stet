@@ -44,7 +44,7 @@ pub data Interval {
   // else what was waiting at its end.
   backlog: Size,
   // How many workers really ran.
-  workers: Size,
+  workers: Int,
   // How long it lasted. Leave this out if all of your intervals are equally long.
   length: Length = 1s,
 }
