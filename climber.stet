@@ -7,6 +7,7 @@
 pub module
 
 import ./response { Reading, Record }
+import ./streak { Streak }
 import ./stride { Direction, Stride }
 import ./wave { Wave }
 
@@ -83,7 +84,7 @@ pub type Climber {
   record: Record = Record.new(),
   stride: Stride = Stride.new(),
   confidence: F64 = 0.0,
-  last_finding: Direction? = none,
+  streak: Streak = Streak.new(),
 }
   claim 1 <= @min_workers <= @center <= @max_workers
   claim 1 <= @wobble_percent <= 100
@@ -161,17 +162,17 @@ pub fn Climber.report(edit self, interval: Interval) -> Advice {
 
 fn Climber.follow(edit self, reading: Reading) -> Reason {
   direction: Direction = match reading.finding {
-    :unclear => return :lost_in_noise
+    :unclear => {
+      // Otherwise a background rhythm could slip half a cycle, and then confirm its own finding.
+      if @record.leans_against(@streak.finding) { @streak = Streak.new() }
+      return :lost_in_noise
+    }
     :more_is_better => :up
     // A plateau may hide a peak at fewer workers, and if it doesn't, they do just as well.
     :fewer_is_better | :flat => :down
   }
 
-  // Background load that has the wave's own rhythm looks just like a response, but it doesn't turn
-  // over when the wave does. So the center moves only when two findings in a row agree, with the
-  // wave one way up for the first and the other way up for the second.
-  is_confirmed = @last_finding == direction
-  @last_finding = direction
+  is_confirmed = @streak.add(reading.finding)
   @wave.turn_over()
   @record = Record.new()
 

@@ -17,6 +17,10 @@ table Window | cycles: Int | neighbors: Int | margin: F64 {
 // The response is measured after each round of this many cycles.
 pub const cycles_per_round = 8
 
+// A loud rhythm right beside the wave's spills into it. Most of that rhythm is then in the nearest
+// neighbor, where an average over all of them would understate it.
+const nearest_margin = 5.0
+
 // Throughput is only called flat if a slope of this steepness would have been clear.
 const gentle_steepness = 0.2
 
@@ -34,6 +38,9 @@ pub data Reading {
 data Cycle {
   // The throughput on the wave's high side less that on its low side.
   contrast: F64 = 0.0,
+  // The throughput in the cycle's first half less that in its second. A rhythm that slips against
+  // the wave moves between the contrast and this.
+  tilt: F64 = 0.0,
   // The throughput on both sides together.
   total: F64 = 0.0,
   // Work is counted in whole units, so the contrast can be off by about one unit even if nothing
@@ -54,6 +61,8 @@ pub fn Record.new() -> Record { Record {} }
 pub fn Record.add(edit self, side: Side, completed: F64, seconds: F64) -> Bool {
   throughput = completed / seconds
   @open_cycle.contrast += if side is :high { throughput } else { -throughput }
+  is_first_half = @beats_in_round % beats_per_cycle < beats_per_cycle / 2
+  @open_cycle.tilt += if is_first_half { throughput } else { -throughput }
   @open_cycle.total += throughput
   @open_cycle.rounding += 1.0 / seconds.powi(2) / F64(beats_per_cycle)
   @beats_in_round = (@beats_in_round + 1) % (cycles_per_round * beats_per_cycle)
@@ -72,8 +81,11 @@ pub fn Record.read(self, depth: F64) -> Reading {
   for window in Window.all {
     if window.cycles > @cycles.size { break }
     cycles = @cycles.last_items(window.cycles)
-    response = strength(cycles, 0)
-    threshold = window.margin * noise(cycles, window.neighbors)
+    response = strength(cycles, 0, cycle => cycle.contrast)
+    threshold = max(
+      window.margin * noise(cycles, window.neighbors),
+      nearest_margin * nearest_neighbor(cycles),
+    )
     confidence = confidence_in(response, threshold)
     if confidence > 0.5 {
       finding: Finding = if response > 0.0 { :more_is_better } else { :fewer_is_better }
@@ -98,6 +110,16 @@ pub fn Record.read(self, depth: F64) -> Reading {
   Reading { finding: :unclear, confidence: best_confidence, steepness: 0.0 }
 }
 
+// Whether all that's been recorded, however noisy, points the opposite way to an earlier finding.
+pub fn Record.leans_against(self, finding: Finding) -> Bool {
+  contrast = @cycles.sum(cycle => cycle.contrast)
+  match finding {
+    :more_is_better => contrast < 0.0
+    :fewer_is_better => contrast > 0.0
+    :flat | :unclear => false
+  }
+}
+
 // What the response would be if throughput were in proportion to the worker count.
 fn full_response(cycles: [Cycle], depth: F64) -> F64 {
   depth * cycles.sum(cycle => cycle.total) / F64(cycles.size)
@@ -105,11 +127,11 @@ fn full_response(cycles: [Cycle], depth: F64) -> F64 {
 
 // How strongly throughput follows a rhythm that gains or loses `slips` half cycles on the wave
 // during this window. With no slips, that is the wave's own rhythm.
-fn strength(cycles: [Cycle], slips: Int) -> F64 {
+fn strength(cycles: [Cycle], slips: Int, part: fn(Cycle) -> F64) -> F64 {
   size = F64(cycles.size)
   var sum = 0.0
   for at, cycle in cycles {
-    sum += cycle.contrast * (pi * F64(slips) * (F64(at) + 0.5) / size).cos()
+    sum += part(cycle) * (pi * F64(slips) * (F64(at) + 0.5) / size).cos()
   }
 
   sum / size
@@ -121,11 +143,17 @@ fn noise(cycles: [Cycle], neighbors: Int) -> F64 {
   var power = 0.0
 
   // A cosine picks up half as much of the noise's power as a constant does.
-  for slips in 1..=neighbors { power += 2.0 * strength(cycles, slips).powi(2) }
+  for slips in 1..=neighbors {
+    power += 2.0 * strength(cycles, slips, cycle => cycle.contrast).powi(2)
+  }
 
   // Without this floor, a slow pool's rounding could pass for a response with no noise at all.
   rounding = cycles.sum(cycle => cycle.rounding) / F64(cycles.size).powi(2)
   max(power / F64(neighbors), rounding).sqrt()
+}
+
+fn nearest_neighbor(cycles: [Cycle]) -> F64 {
+  strength(cycles, 1, cycle => cycle.contrast).hypot(strength(cycles, 1, cycle => cycle.tilt))
 }
 
 fn confidence_in(response: F64, threshold: F64) -> F64 {

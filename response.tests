@@ -80,19 +80,27 @@ test "noise alone is unclear" {
   expect findings(100, (_, _) => 1000.0 + 200.0 * rng.normal()).all(found => found == :unclear)
 }
 
-// Seven neighbors are all that eight cycles have, so the measurement is then the textbook's t-test.
-test "one round agrees with a plain t-test" (seed: u32, gain: u8) {
-  var rng = random.new(seed), contrasts = [0.0; 8]
+// Seven neighbors are all that eight cycles have, so their noise is the textbook's standard error.
+test "one round agrees with a plain t-test, and a check of the nearest neighbor" (
+  seed: u32,
+  gain: u8,
+) {
+  var rng = random.new(seed), contrasts = [0.0; 8], in_step = 0.0, out_of_step = 0.0
   reading = readings(1, (beat, sign) => {
     throughput = 1000.0 + F64(gain) * sign + 100.0 * rng.normal()
     contrasts[beat / 4] += sign * throughput
+
+    slip = (pi * F64(beat / 4 * 2 + 1) / 16.0).cos() / 8.0
+    in_step += throughput * slip * sign
+    out_of_step += throughput * slip * [1.0, 1.0, -1.0, -1.0][beat % 4]
     throughput
   })[0]
 
   mean = contrasts.sum() / 8.0
-  t = mean / (contrasts.sum(contrast => (contrast - mean).powi(2)) / 7.0 / 8.0).sqrt()
-  expect reading.confidence.is_near(t * t / (t * t + 10.2 * 10.2), 1e-9)
-  expect (reading.finding == :more_is_better) == (t > 10.2)
+  error = (contrasts.sum(contrast => (contrast - mean).powi(2)) / 7.0 / 8.0).sqrt()
+  ratio = mean / max(10.2 * error, 5.0 * in_step.hypot(out_of_step))
+  expect reading.confidence.is_near(ratio * ratio / (ratio * ratio + 1.0), 1e-9)
+  expect (reading.finding == :more_is_better) == (ratio > 1.0)
 }
 
 test "old cycles are forgotten" {

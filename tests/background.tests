@@ -28,6 +28,16 @@ test "a regular swell doesn't raise the center" {
   }
 }
 
+test "a swell that slips slowly against the wave doesn't raise the center" {
+  period = F64(each(370..=430)) / 100.0
+  var rng = random.new(1), climber = starting_at(50)
+  history = run(edit climber, 4096, (at, _) => {
+    1000.0 + 200.0 * (tau * F64(at) / period).sin() + 20.0 * rng.normal()
+  })
+
+  expect history.all(advice => advice.reason != :more_is_better)
+}
+
 test "it finds the top beside a loud swell" {
   period = each(3.0, 5.0, 7.0, 12.0, 60.0)
   var climber = starting_at(each(5, 200))

@@ -51,13 +51,13 @@ test "it stops at a bound, and says so" {
 
 test "the center moves once a finding is confirmed, and then after every round" {
   var climber = starting_at(50)
-  history = run(edit climber, 96, (_, workers) => 100.0 * F64(workers))
+  history = run(edit climber, 128, (_, workers) => 100.0 * F64(workers))
   expect history[..31].all(advice => advice.reason == :measuring and advice.confidence == 0.0)
   expect history[31].reason == :confirming and history[31].confidence > 0.99
   expect history[32].reason == :measuring and history[32].confidence == history[31].confidence
-  expect history[..63].all(advice => advice.center == 50)
-  expect history[63].reason == :more_is_better and history[63].center == 55
-  expect history[95].reason == :more_is_better and history[95].center == 65
+  expect history[..95].all(advice => advice.center == 50)
+  expect history[95].reason == :more_is_better and history[95].center == 55
+  expect history[127].reason == :more_is_better and history[127].center == 65
 }
 
 test "noise alone doesn't raise the center" {

@@ -29,8 +29,8 @@ test "a maximum can be as large as an Int" {
   max_workers = Int.max_value()
   settings = Settings { min_workers: 1, max_workers, start: max_workers, wobble_percent: 100 }
   var climber = Climber.new(settings)
-  history = run(edit climber, 64, (_, workers) => F64(workers))
-  expect history[0].workers == max_workers and history[63].reason == :at_maximum
+  history = run(edit climber, 96, (_, workers) => F64(workers))
+  expect history[0].workers == max_workers and history[95].reason == :at_maximum
 }
 
 test "idle and unapplied intervals don't change later advice" (seed: u32) {
