@@ -132,9 +132,10 @@ pub fn Climber.report(edit self, interval: Interval) -> Advice {
     identical(self, old self) and result.workers == (old self).workers()
   }
 
-  // No other interval is left out.
+  // The reason says when that happened, and why.
   claim (result.reason is :not_applied) == (interval.workers != (old self).workers())
-  claim if result.reason is :no_backlog { interval.backlog == 0 }
+  claim (result.reason is :no_backlog)
+    == (interval.backlog == 0 and interval.workers == (old self).workers())
 
   // The center rises only on a clear response, and the reason says which way it went.
   claim if @center > old @center { result.confidence > 0.5 }

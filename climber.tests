@@ -56,6 +56,8 @@ test "settings that make no sense are refused" {
   expect Climber.new(Settings { ..good, wobble_percent: each(0, 101) }) fails :wobble_out_of_range
 }
 
+expect "{BadSettings.max_below_min}" == "max_workers must be at least min_workers"
+
 test "the wave waits while there's no backlog" {
   var climber = starting_at(50)
   for _ in 0..10 {
