@@ -1,3 +1,72 @@
 # climber
 
-A Stet package that finds the number of workers that gives a pool the most throughput.
+A Stet package that finds the number of workers that gives a pool the most throughput. It wobbles the recommended count around a center in a small square wave, measures how strongly throughput follows that rhythm compared with the rhythms next to it, and moves the center when the response is clear. It reads no clock and starts no workers, so it fits any pool.
+
+Add it to your program with `stet add PATH/TO/THIS/FOLDER pools/climber`.
+
+```stet
+import pools/climber { Climber, Interval, Settings }
+
+// Stands in for your pool: resize it, let it run for an interval, and count what it did.
+fn run_pool(workers: Int) -> Interval {
+  completed = 100_000 * workers / (144 + workers * workers)  // This peaks at 12 workers.
+  Interval { completed, backlog: 50, workers }
+}
+
+fn main() {
+  var climber = Climber.new(Settings { min_workers: 1, max_workers: 64 })
+  var workers = climber.workers()
+  for _ in 0..1000 {
+    advice = climber.report(run_pool(workers))
+    workers = advice.workers
+    if advice.reason is :more_is_better | :fewer_is_better {
+      Console.print("{advice.center}: {advice.reason.explanation} ({advice.confidence.to_fixed(2)})")
+    }
+  }
+}
+```
+
+`stet run demo/main.stet` draws the center as it follows a noisy workload that keeps changing.
+
+## What you give it
+| `Settings` | |
+|-|-|
+| `min_workers`, `max_workers` | The bounds. The minimum is at least 1. |
+| `start` | The first center, which is `min_workers` if you leave it out. |
+| `wobble_percent` | How far the wave goes to each side, from 1 to 100. It's 10 by default, and at least one worker. A wider wave is heard through more noise, and costs more throughput. |
+
+| `Interval` | |
+|-|-|
+| `completed` | The work that was finished, in any unit. |
+| `backlog` | The work that was waiting: the least that you saw, or else what was left at the end. |
+| `workers` | How many workers really ran. |
+| `length` | How long it lasted. Leave it out if all intervals are equally long. |
+
+**Make an interval several times as long as a job.** Throughput has to respond within the interval in which the count changed. If it lags by a whole interval the response is lost, and if it lags by two it looks reversed.
+
+## What it returns
+`Advice` has the `workers` to run next, the `center`, a `confidence` and a `reason`. The confidence is that of the latest measurement, from 0 to 1, and above one half the response is clear. It's a score, and not a probability.
+
+| Reason | The center |
+|-|-|
+| `more_is_better` | Rose. |
+| `fewer_is_better` | Fell. |
+| `no_gain` | Fell, since long, quiet measurements showed that more workers add nothing. |
+| `measuring` | Stayed. A measurement is made every 32 intervals, from up to the last 512. |
+| `confirming` | Stayed, while a finding is checked with the wave turned upside down. |
+| `lost_in_noise` | Stayed. This is also the usual answer at the peak, where there's no slope to hear. |
+| `at_maximum`, `at_minimum`, `no_room` | Stayed, because of the bounds. |
+| `no_backlog`, `not_applied` | Stayed. The interval was left out, and the last count is repeated. |
+
+On a simulated smooth peak at 4 to 400 workers, with 5% noise in each interval, it took about 500 intervals to get within a tenth of the best throughput, and then averaged 97% to 99% of it. With 20% noise that took a few thousand intervals, and with 40% it often never got there. Longer intervals or a wider wave help then.
+
+## How sure it is
+**Proved,** for every history of reports:
+- The recommended count is within your bounds.
+- An interval with no backlog, or in which the advice wasn't applied, changes nothing. So it can't raise the count, then or later.
+- The center rises only with a confidence above one half, and so never with `lost_in_noise`. The reason always says which way it moved.
+- `Climber.new` refuses just the settings that are out of range, and no call panics.
+
+**Only tested,** on simulated pools: that the confidence tells a response from noise, and that the center finds and follows the peak. The tests have random noise, drift, stalls, queues and background load in many rhythms. Chance can still imitate a response, though 60 million intervals of pure noise raised the center not once.
+
+**Checked at run time,** as you build an `Interval`: a negative `completed` or `backlog`, or a `length` that isn't positive, is a panic.
