@@ -20,3 +20,19 @@ test "a rise that deadlocks the pool is taken back" {
   expect history[351..447].all(advice => advice.center <= 19)
   expect history.sum(advice => cliff(20, advice.workers)) >= 1200.0 * 20_000.0
 }
+
+test "no pool is left stopped for more than 32 intervals, wherever it deadlocks" (
+  below_start: u8,
+  headroom: u8,
+  wobble: u8,
+) {
+  start = 1 + Int(below_start)
+  limit = start + Int(headroom)
+  wobble_percent = 1 + Int(wobble) % 100
+  var climber = Climber.new(Settings { min_workers: 1, max_workers: 1000, start, wobble_percent })
+  var stopped_for = 0
+  for advice in run(edit climber, 2000, (_, workers) => cliff(limit, workers)) {
+    stopped_for = if advice.workers > limit { stopped_for + 1 } else { 0 }
+    expect stopped_for <= 32
+  }
+}

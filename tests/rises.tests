@@ -1,0 +1,92 @@
+// Whatever the pool is like, a rise that costs more than half of its throughput doesn't stand.
+import climber { Advice, Climber, Interval, Settings }
+import random
+
+// What goes wrong with a pool whose workers otherwise complete 100 jobs a second each.
+type Trouble = nothing | limit_on_workers | outage | slow_intervals | short_intervals
+type Percent = Int where 0 <= it <= 100
+data Phase { trouble: Trouble, percent_left: Percent, limit: u8, extra_intervals: u8 }
+type Phases = List<Phase> where it.size <= 6
+
+// A counted interval, the center that it ran under, and the advice that it got.
+data Entry { interval: Interval, center: Int, advice: Advice }
+
+fn run_interval(phase: Phase, workers: Int, edit rng: random.Rng) -> Interval {
+  ms = rng.between(900, 1100)
+  healthy = Interval { completed: workers * ms / 10, backlog: 1, workers, length: ms * 1ms }
+  completed = healthy.completed * phase.percent_left / 100
+  length = healthy.length * 100 / (1 + phase.percent_left)
+  match phase.trouble {
+    :nothing => healthy
+    :limit_on_workers => Interval {
+      ..healthy,
+      completed: if workers > phase.limit { completed } else { healthy.completed },
+    }
+    :outage => Interval { ..healthy, completed }
+    :slow_intervals => Interval { ..healthy, length }
+    :short_intervals => Interval {
+      ..healthy,
+      completed: healthy.completed / 4,
+      length: healthy.length / 4,
+    }
+  }
+}
+
+// Each phase follows a healthy stretch, so that it's likely to begin soon after a rise. Intervals
+// that don't count are mixed in, and would hide a fall if they did.
+fn run_phases(edit climber: Climber, phases: Phases, seed: u32) -> List<Entry> {
+  var rng = random.new(seed), history = List<Entry>()
+  for phase in phases {
+    for at in 0..192 + Int(phase.extra_intervals) {
+      workers = climber.workers()
+      if rng.chance(0.1) {
+        _ = climber.report(Interval { completed: 1 << 40, backlog: 0, workers })
+      }
+
+      if rng.chance(0.1) {
+        _ = climber.report(Interval { completed: 1 << 40, backlog: 1, workers: workers + 1 })
+      }
+
+      trouble: Trouble = if at < 128 { :nothing } else { phase.trouble }
+      interval = run_interval(Phase { ..phase, trouble }, workers, edit rng)
+      center = climber.center
+      history.push(Entry { interval, center, advice: climber.report(interval) })
+    }
+  }
+
+  history
+}
+
+fn work(entries: [Entry]) -> i128 { entries.sum(entry => entry.interval.completed) }
+fn time(entries: [Entry]) -> i128 { entries.sum(entry => entry.interval.length.micros()) }
+
+// Whether the entry at `at` is the 32nd after a rise that cost more than half of the throughput.
+fn ends_costly_rise(history: [Entry], at: Int) -> Bool {
+  if at < 63 { return false }
+  before = history[at - 63..at - 31]
+  after = history[at - 31..at + 1]
+  before[31].advice.center > before[31].center
+    and 2 * work(after) * time(before) < work(before) * time(after)
+}
+
+test "every rise that costs more than half is taken back, and the next takes three findings" (
+  phases: Phases,
+  start: u8,
+  wobble: Percent,
+  seed: u32,
+) {
+  var climber = Climber.new(Settings {
+    min_workers: 1,
+    max_workers: 1000,
+    start: 1 + Int(start),
+    wobble_percent: max(1, wobble),
+  })
+
+  history = run_phases(edit climber, phases, seed)
+  for at, entry in history {
+    if ends_costly_rise(history, at) {
+      expect entry.advice.center == history[at - 32].center
+      expect history[at + 1..].first_items(95).all(later => later.advice.center <= later.center)
+    }
+  }
+}
