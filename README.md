@@ -52,13 +52,21 @@ fn main() {
 | `more_is_better` | Rose. |
 | `fewer_is_better` | Fell. |
 | `no_gain` | Fell, since long, quiet measurements showed that more workers add nothing. |
+| `rise_undone` | Went back to where it stood before the last rise, which cost more than half of the throughput. |
 | `measuring` | Stayed. A measurement is made every 32 intervals, from up to the last 512. |
 | `confirming` | Stayed, while a finding is checked with the wave turned upside down. |
 | `lost_in_noise` | Stayed. This is also the usual answer at the peak, where there's no slope to hear. |
 | `at_maximum`, `at_minimum`, `no_room` | Stayed, because of the bounds. |
-| `no_backlog`, `not_applied` | Stayed. The interval was left out, and the last count is repeated. |
+| `no_backlog`, `not_applied` | Stayed. The interval was left out, and the last count is repeated. One that's both idle and unapplied is `not_applied`. |
 
 On a simulated smooth peak at 4 to 400 workers, with 5% noise in each interval, it took about 500 intervals to get within a tenth of the best throughput, and then averaged 97% to 99% of it. With 20% noise that took a few thousand intervals, and with 40% it often never got there. Longer intervals or a wider wave help then.
+
+## A rise that wrecks throughput
+After each rise, the throughput of the next 32 counted intervals is compared with that of the 32 before it, as total work over total time. Idle and unapplied intervals aren't counted. If it fell to less than half, the 32nd report puts the center back, with `rise_undone`. Exactly half isn't enough. This needs no confirming, and wins over whatever else those intervals showed. The next rise needs three new findings, and may be shorter.
+
+The reports can't tell a limit, such as a deadlock above 20 workers, from an outage. So an outage just after a rise takes it back too, and a limit is tried again and again, at a cost each time.
+
+**This doesn't rescue a pool that starts beyond such a limit, or that collapses with no rise just before.** If you know of a limit, keep `max_workers` within it.
 
 ## How sure it is
 **Proved,** for every history of reports:

@@ -2,13 +2,14 @@
 //
 // Run `workers()` workers for an interval, `report` how it went, and repeat. The advice
 // wobbles around a center in a small square wave, and the center moves when throughput follows
-// that wave clearly.
+// that wave clearly. A rise that costs more than half of the throughput is taken back.
 
 pub module
 
 import ./response { Reading, Record }
 import ./streak { Streak }
 import ./stride { Direction, Stride }
+import ./tally { Tally }
 import ./wave { Wave }
 
 must not panic
@@ -56,6 +57,7 @@ pub table Reason  | explanation: Str {
   more_is_better  | "throughput rose with the wave, so the center rose"
   fewer_is_better | "throughput fell as the wave rose, so the center fell"
   no_gain         | "a long, quiet measurement showed no gain from more workers, so the center fell"
+  rise_undone     | "throughput fell to less than half after a rise, so the center went back"
   lost_in_noise   | "no response stood out from the noise, so the center stayed"
   at_maximum      | "more workers would be better, but the center is at max_workers"
   at_minimum      | "fewer workers would do at least as well, but the center is at min_workers"
@@ -75,6 +77,12 @@ pub data Advice {
   reason: Reason,
 }
 
+// A rise that is judged when the round after it ends.
+data Rise {
+  from: Int,      // Where the center stood.
+  before: Tally,  // The round that led up to it.
+}
+
 pub type Climber {
   pub readonly min_workers: Int,
   pub readonly max_workers: Int,
@@ -85,9 +93,13 @@ pub type Climber {
   stride: Stride = Stride.new(),
   confidence: F64 = 0.0,
   streak: Streak = Streak.new(),
+  round: Tally = Tally.new(),
+  rise: Rise? = none,
 }
   claim 1 <= @min_workers <= @center <= @max_workers
   claim 1 <= @wobble_percent <= 100
+  claim @round.intervals == @record.beats_in_round
+  claim if @rise is some(rise) { @min_workers <= rise.from < @center }
 
 pub fn Climber.new(settings: Settings) -> Climber fails BadSettings {
   claim succeeds
@@ -140,7 +152,7 @@ pub fn Climber.report(edit self, interval: Interval) -> Advice {
   // The center rises only on a clear response, and the reason says which way it went.
   claim if @center > old @center { result.confidence > 0.5 }
   claim (@center > old @center) == (result.reason is :more_is_better)
-  claim (@center < old @center) == (result.reason is :fewer_is_better | :no_gain)
+  claim (@center < old @center) == (result.reason is :fewer_is_better | :no_gain | :rise_undone)
   claim if result.reason is :lost_in_noise { result.confidence <= 0.5 }
 
   if interval.workers != @workers() { return @advice(:not_applied) }
@@ -152,16 +164,39 @@ pub fn Climber.report(edit self, interval: Interval) -> Advice {
 
   is_round_over =
     @record.add(@wave.side(), F64(interval.completed), interval.length.float_seconds())
+  @round.add(interval.completed, interval.length)
   @wave.advance()
   if not is_round_over { return @advice(:measuring) }
 
+  round = replace(edit @round, Tally.new())
   reading = @record.read(@depth())
   @confidence = reading.confidence
+
+  // Past a cliff both sides of the wave are equally bad, so no reading would lead back from there.
+  if @rise.take() is some(rise) and round.is_under_half_of(rise.before) {
+    @undo(rise)
+    return @advice(:rise_undone)
+  }
+
+  from = @center
   reason = @follow(reading)
+  if @center > from { @rise = Rise { from, before: round } }
   @advice(reason)
 }
 
+// Puts the center back, and forgets the findings, so that the next rise needs three new ones.
+fn Climber.undo(edit self, rise: Rise) {
+  require @rise is none, @round.intervals == 0, @min_workers <= rise.from < @center
+
+  @center = rise.from
+  @record = Record.new()
+  @streak = Streak.new()
+  @stride.turn_back()
+}
+
 fn Climber.follow(edit self, reading: Reading) -> Reason {
+  require @rise is none, @round.intervals == 0
+
   direction: Direction = match reading.finding {
     :unclear => {
       // Otherwise a background rhythm could slip half a cycle, and then confirm its own finding.

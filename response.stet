@@ -16,6 +16,7 @@ table Window | cycles: Int | neighbors: Int | margin: F64 {
 
 // The response is measured after each round of this many cycles.
 pub const cycles_per_round = 8
+pub const beats_per_round = cycles_per_round * beats_per_cycle
 
 // A loud rhythm right beside the wave's spills into it. Most of that rhythm is then in the nearest
 // neighbor, where an average over all of them would understate it.
@@ -52,8 +53,8 @@ data Cycle {
 pub type Record {
   cycles: List<Cycle> = [],  // The oldest is first.
   open_cycle: Cycle = Cycle {},
-  beats_in_round: Int = 0,
-} where 0 <= beats_in_round < cycles_per_round * beats_per_cycle
+  pub readonly beats_in_round: Int = 0,
+} where 0 <= beats_in_round < beats_per_round
 
 pub fn Record.new() -> Record { Record {} }
 
@@ -65,7 +66,7 @@ pub fn Record.add(edit self, side: Side, completed: F64, seconds: F64) -> Bool {
   @open_cycle.tilt += if is_first_half { throughput } else { -throughput }
   @open_cycle.total += throughput
   @open_cycle.rounding += 1.0 / seconds.powi(2) / F64(beats_per_cycle)
-  @beats_in_round = (@beats_in_round + 1) % (cycles_per_round * beats_per_cycle)
+  @beats_in_round = (@beats_in_round + 1) % beats_per_round
   if @beats_in_round % beats_per_cycle == 0 {
     @cycles.push(replace(edit @open_cycle, Cycle {}))
     if @cycles.size > Window.longest.cycles { _ = @cycles.remove(0) }

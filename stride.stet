@@ -12,6 +12,12 @@ pub type Stride {
 
 pub fn Stride.new() -> Stride { Stride {} }
 
+// Notes that the last rise was taken back. That's a turn, so another try goes half as far.
+pub fn Stride.turn_back(edit self) {
+  @direction = :down
+  @has_just_turned = true
+}
+
 // Returns how many workers to move by. That's at least half a wobble, so that a large pool doesn't
 // crawl, and at most half of the center. A gentle slope means that the peak may be near, so the
 // steepness limits it too.

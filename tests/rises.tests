@@ -69,7 +69,7 @@ fn ends_costly_rise(history: [Entry], at: Int) -> Bool {
     and 2 * work(after) * time(before) < work(before) * time(after)
 }
 
-test "every rise that costs more than half is taken back, and the next takes three findings" (
+test "just the rises that cost more than half are taken back, and the next takes three findings" (
   phases: Phases,
   start: u8,
   wobble: Percent,
@@ -84,6 +84,7 @@ test "every rise that costs more than half is taken back, and the next takes thr
 
   history = run_phases(edit climber, phases, seed)
   for at, entry in history {
+    expect (entry.advice.reason == :rise_undone) == ends_costly_rise(history, at)
     if ends_costly_rise(history, at) {
       expect entry.advice.center == history[at - 32].center
       expect history[at + 1..].first_items(95).all(later => later.advice.center <= later.center)
