@@ -73,8 +73,9 @@ The reports can't tell a limit, such as a deadlock above 20 workers, from an out
 - The recommended count is within your bounds.
 - An interval with no backlog, or in which the advice wasn't applied, changes nothing. So it can't raise the count, then or later.
 - The center rises only with a confidence above one half, and so never with `lost_in_noise`. The reason always says which way it moved.
+- In any 64 counted intervals in a row, the last gets `rise_undone` exactly when the 32nd raised the center and throughput then fell to less than half. The center is then back where it stood before that rise.
 - `Climber.new` refuses just the settings that are out of range, and no call panics.
 
-**Only tested,** on simulated pools: that the confidence tells a response from noise, and that the center finds and follows the peak. The tests have random noise, drift, stalls, queues and background load in many rhythms. Chance can still imitate a response, though 60 million intervals of pure noise raised the center not once.
+**Only tested,** on simulated pools: that the confidence tells a response from noise, that the center finds and follows the peak, and that the next rise after `rise_undone` takes three new findings. The tests have random noise, drift, stalls, deadlocks, queues and background load in many rhythms. Chance can still imitate a response, though 60 million intervals of pure noise raised the center not once.
 
 **Checked at run time,** as you build an `Interval`: a negative `completed` or `backlog`, or a `length` that isn't positive, is a panic.

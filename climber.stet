@@ -78,7 +78,7 @@ pub data Advice {
 }
 
 // A rise that is judged when the round after it ends.
-data Rise {
+internal data Rise {
   from: Int,      // Where the center stood.
   before: Tally,  // The round that led up to it.
 }
@@ -93,8 +93,8 @@ pub type Climber {
   stride: Stride = Stride.new(),
   confidence: F64 = 0.0,
   streak: Streak = Streak.new(),
-  round: Tally = Tally.new(),
-  rise: Rise? = none,
+  internal readonly round: Tally = Tally.new(),
+  internal readonly rise: Rise? = none,
 }
   claim 1 <= @min_workers <= @center <= @max_workers
   claim 1 <= @wobble_percent <= 100

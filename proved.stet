@@ -33,3 +33,66 @@ pub fn is_ever_confident(edit climber: Climber, intervals: [Interval]) -> Bool {
 
   was_confident
 }
+
+// Take any 64 counted intervals in a row. The last gets `rise_undone` just if the 32nd raised the
+// center and throughput then fell to less than half, and the center is then back where it stood.
+pub fn undoes_costly_rises(
+  edit climber: Climber,
+  before: [Interval],
+  after: [Interval],
+) -> ProofOnly<Bool> {
+  // With equal bounds no interval is counted.
+  require climber.min_workers < climber.max_workers
+  require before.size == 32, after.size == 32
+
+  claim result
+
+  count_all(edit climber, before[..31])
+  from = climber.center
+  has_risen = count(edit climber, before[31]).center > from
+  count_all(edit climber, after[..31])
+  last = count(edit climber, after[31])
+  prove before == before[..31] + [before[31]] and after == after[..31] + [after[31]]
+  proof_only(
+    if has_risen and 2 * work(after) * micros(before) < work(before) * micros(after) {
+      last.reason is :rise_undone and last.center == from
+    } else {
+      last.reason is not :rise_undone
+    }
+  )
+}
+
+spec fn work(intervals: [Interval]) -> Int { intervals.sum(interval => interval.completed) }
+spec fn micros(intervals: [Interval]) -> Int { intervals.sum(interval => interval.length.micros()) }
+
+// Reports an interval so that it's counted: it ran as advised, and had work waiting.
+fn count(edit climber: Climber, interval: Interval) -> Advice {
+  climber.report(Interval {
+    ..interval,
+    backlog: max(1, interval.backlog),
+    workers: climber.workers(),
+  })
+}
+
+fn count_all(edit climber: Climber, intervals: [Interval]) {
+  require climber.min_workers < climber.max_workers, intervals.size < 32
+
+  claim has_counted(climber, old climber, intervals)
+
+  for at, interval in intervals {
+    invariant has_counted(climber, old climber, intervals[..at])
+
+    _ = count(edit climber, interval)
+  }
+}
+
+// What less than a round of counted intervals does. If they began a round, it holds just them.
+spec fn has_counted(now: Climber, earlier: Climber, intervals: [Interval]) -> Bool {
+  now.min_workers < now.max_workers
+    and now.round.intervals == (earlier.round.intervals + intervals.size) % 32
+    and if earlier.round.intervals == 0 {
+      now.round.work == work(intervals)
+        and now.round.micros == micros(intervals)
+        and identical(now.rise, earlier.rise)
+    }
+}
