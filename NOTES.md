@@ -14,7 +14,7 @@ None.
 ## Other rules that a user would notice
 - Except to take a rise back, the center moves only after three like findings in a row, so a first move or a turn takes at least 96 intervals. Along a slope it can then move every 32.
 - One move is at least one worker, and at most half of the center.
-- Taking a rise back counts as a turn, so the next rise goes half as far, but at least half a wobble and at least one worker.
+- Taking a rise back counts as a turn, so each new try takes a shorter stride, down to half a wobble or one worker.
 - With `rise_undone`, the confidence is still that of the latest measurement, which has no say in it.
 - The wave goes on while the response is lost in noise, so the count still wobbles above the center. A bound cuts the wave short on that side.
 - An idle pool isn't shrunk. Its advice stays as it was, and what was measured before still counts when the backlog returns.
