@@ -111,6 +111,31 @@ test "the next rise takes three new findings, and is shorter" {
   expect history[..95].all(advice => advice.center == 50) and history[95].center == 52
 }
 
+// A response that's too faint to be clear in 32 intervals, and is clear in 64.
+fn run_faintly(edit climber: Climber, intervals: Size) -> List<Advice> {
+  center = climber.center
+  run(edit climber, intervals, (at, workers) => {
+    swing = if at / 4 % 2 == 0 { 35.0 } else { 15.0 }
+    if workers > center { 1000.0 + swing } else { 1000.0 - swing }
+  })
+}
+
+test "what was measured at an undone rise doesn't count toward the three new findings" {
+  var climber = just_risen()
+  expect run_faintly(edit climber, 32)[31].reason == :rise_undone
+
+  // With those 32 intervals, the next 32 would be enough for a finding.
+  history = run_faintly(edit climber, 192)
+  expect history.chunks(32).map(round => round[31].reason)
+    == [:lost_in_noise, :confirming, :lost_in_noise, :confirming, :lost_in_noise, :more_is_better]
+}
+
+test "an undone rise has the confidence of the latest measurement" {
+  var climber = just_risen()
+  advice = repeat(edit climber, 32, completed: 100)
+  expect advice.reason == :rise_undone and advice.confidence == 0.0
+}
+
 test "an outage takes back one rise, and no more" {
   var climber = just_risen()
   history = run(edit climber, 5000 - 96, (_, _) => 0.0)
