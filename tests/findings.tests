@@ -59,3 +59,89 @@ test "the lean is that of all the rounds since the last finding" {
   expect reasons([:clear_down, :clear_down, :lean_down, :lean_up, :lean_up, :clear_down])[5]
     == :confirming
 }
+
+type Finding = more | fewer | no_gain
+
+// The rules in NOTES.md, kept as plain lists.
+data Model {
+  findings: List<Finding> = [],  // Since the row last started over.
+  leans: List<Int> = [],         // Of each unclear round since the last finding.
+}
+
+fn Model.reason_for(edit self, round: Round, center: Int) -> Reason {
+  finding: Finding = match round {
+    :clear_up => :more
+    :clear_down => :fewer
+    else => {
+      @leans.push(round.extra_in_one)
+      lean = @leans.last_items(16).sum()
+      if @leans.size < 16 or lean > 0 {
+        last = @findings.last()
+        if (last is some(:more) and lean < 0) or (last is some(:fewer) and lean > 0) {
+          @findings.clear()
+        }
+
+        return :lost_in_noise
+      }
+
+      :no_gain
+    }
+  }
+
+  @leans.clear()
+  @findings.push(finding)
+  if @findings.last_items(3) != [finding, finding, finding] { return :confirming }
+  match finding {
+    :more => if center == 80 { :at_maximum } else { :more_is_better }
+    :fewer => if center == 30 { :at_minimum } else { :fewer_is_better }
+    :no_gain => if center == 30 { :at_minimum } else { :no_gain }
+  }
+}
+
+// A stretch of like rounds. In a slow one, the pool does a tenth of its usual work.
+data Stretch { round: Round, times: Times, is_slow: Bool = false }
+type Times = Int where 1 <= it <= 48
+type Stretches = List<Stretch> where it.size <= 10
+
+fn expect_as_modeled(stretches: [Stretch]) {
+  var climber = in_the_middle(), model = Model {}, has_risen_at_full_speed = false
+  for Stretch { round, times, is_slow } in stretches {
+    for _ in 0..times {
+      center = climber.center
+      began_high = is_high(climber.workers(), center)
+      advice = run_round(edit climber, round, usual_jobs: if is_slow { 1000 } else { 10_000 })
+      if has_risen_at_full_speed and is_slow {
+        expect advice.reason == :rise_undone
+        model = Model {}
+      } else {
+        expect advice.reason == model.reason_for(round, center)
+      }
+
+      expect (advice.confidence > 0.5) == (round is :clear_up | :clear_down)
+
+      // The wave turns over after each finding, and at no other time.
+      expect (is_high(advice.workers, advice.center) == began_high)
+        == (advice.reason is :lost_in_noise | :rise_undone)
+      has_risen_at_full_speed = advice.center > center and not is_slow
+    }
+  }
+}
+
+test "any stretches of rounds get the reasons that a plain model gives" (stretches: Stretches) {
+  expect_as_modeled(stretches)
+}
+
+test "any five rounds get the reasons that the model gives" {
+  expect_as_modeled(List.filled_by(5, _ => Stretch { round: each(Round.all), times: 1 }))
+}
+
+test "a long plateau, after anything, goes as the model says down to the minimum" {
+  plateau = Stretch { round: :level, times: 48 }
+  expect_as_modeled([
+    Stretch { round: each(Round.all), times: each(2, 3, 16) },
+    Stretch { round: each(Round.all), times: 1, is_slow: true },
+    plateau,
+    plateau,
+    plateau,
+  ])
+}
