@@ -98,6 +98,7 @@ pub type Climber {
 }
   claim 1 <= @min_workers <= @center <= @max_workers
   claim 1 <= @wobble_percent <= 100
+  claim 0.0 <= @confidence <= 1.0
   claim @round.intervals == @record.beats_in_round
   claim if @rise is some(rise) { @min_workers <= rise.from < @center }
 
@@ -153,7 +154,14 @@ pub fn Climber.report(edit self, interval: Interval) -> Advice {
   claim if @center > old @center { result.confidence > 0.5 }
   claim (@center > old @center) == (result.reason is :more_is_better)
   claim (@center < old @center) == (result.reason is :fewer_is_better | :no_gain | :rise_undone)
-  claim if result.reason is :lost_in_noise { result.confidence <= 0.5 }
+
+  // The confidence is a score from 0 to 1, and never NaN. The reason agrees with it.
+  claim 0.0 <= result.confidence <= 1.0
+  claim if result.reason is :more_is_better | :fewer_is_better | :at_maximum {
+    result.confidence > 0.5
+  }
+
+  claim if result.reason is :lost_in_noise | :no_gain { result.confidence <= 0.5 }
 
   if interval.workers != @workers() { return @advice(:not_applied) }
 

@@ -78,8 +78,13 @@ pub fn Record.add(edit self, side: Side, completed: F64, seconds: F64) -> Bool {
 // `depth` is the wave's (high - low) / (high + low). The shortest window with a clear response
 // decides, since the workload may have changed during a longer one.
 pub fn Record.read(self, depth: F64) -> Reading {
+  claim 0.0 <= result.confidence <= 1.0
+  claim (result.confidence > 0.5) == (result.finding is :more_is_better | :fewer_is_better)
+
   var best_confidence = 0.0
   for window in Window.all {
+    invariant 0.0 <= best_confidence <= 0.5
+
     if window.cycles > @cycles.size { break }
     cycles = @cycles.last_items(window.cycles)
     response = strength(cycles, 0, cycle => cycle.contrast)
@@ -158,5 +163,7 @@ fn nearest_neighbor(cycles: [Cycle]) -> F64 {
 }
 
 fn confidence_in(response: F64, threshold: F64) -> F64 {
+  claim result.is_nan() or 0.0 <= result <= 1.0
+
   response.powi(2) / (response.powi(2) + threshold.powi(2))
 }
