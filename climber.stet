@@ -100,7 +100,9 @@ pub type Climber {
   claim 1 <= @wobble_percent <= 100
   claim 0.0 <= @confidence <= 1.0
   claim @round.intervals == @record.beats_in_round
-  claim if @rise is some(rise) { @min_workers <= rise.from < @center }
+  claim if @rise is some(rise) {
+    @min_workers <= rise.from < @center <= rise.from + max(1, rise.from / 2)
+  }
 
 pub fn Climber.new(settings: Settings) -> Climber fails BadSettings {
   claim succeeds
@@ -114,6 +116,7 @@ pub fn Climber.new(settings: Settings) -> Climber fails BadSettings {
     result.min_workers == settings.min_workers
       and result.max_workers == settings.max_workers
       and result.center == (settings.start else settings.min_workers)
+      and result.wobble_percent == settings.wobble_percent
   }
 
   Settings { min_workers, max_workers, start, wobble_percent } = settings
@@ -131,12 +134,19 @@ pub fn Climber.new(settings: Settings) -> Climber fails BadSettings {
 pub fn Climber.workers(self) -> Int {
   claim @min_workers <= result <= @max_workers
 
+  // It's one wobble to either side of the center, unless a bound comes first.
+  spec wobble = max(1, @center * @wobble_percent / 100)
+
+  claim result == max(@center - wobble, @min_workers)
+    or result == min(@center + wobble, @max_workers)
+
   @toward(if @wave.side() is :high { :up } else { :down }, @wobble())
 }
 
 // Takes in one interval, and says how many workers to run in the next.
 pub fn Climber.report(edit self, interval: Interval) -> Advice {
   claim @min_workers == old @min_workers and @max_workers == old @max_workers
+  claim @wobble_percent == old @wobble_percent
   claim @min_workers <= result.workers <= @max_workers
   claim result.workers == @workers() and result.center == @center
 
@@ -154,6 +164,9 @@ pub fn Climber.report(edit self, interval: Interval) -> Advice {
   claim if @center > old @center { result.confidence > 0.5 }
   claim (@center > old @center) == (result.reason is :more_is_better)
   claim (@center < old @center) == (result.reason is :fewer_is_better | :no_gain | :rise_undone)
+
+  // One move, even one that takes a rise back, is at most half of the center, or one worker.
+  claim (@center - old @center).abs() <= max(1, old @center / 2)
 
   // The confidence is a score from 0 to 1, and never NaN. The reason agrees with it.
   claim 0.0 <= result.confidence <= 1.0
