@@ -92,7 +92,7 @@ pub type Climber {
   record: Record = Record.new(),
   stride: Stride = Stride.new(),
   confidence: F64 = 0.0,
-  streak: Streak = Streak.new(),
+  internal readonly streak: Streak = Streak.new(),
   internal readonly round: Tally = Tally.new(),
   internal readonly rise: Rise? = none,
 }
@@ -164,6 +164,41 @@ pub fn Climber.report(edit self, interval: Interval) -> Advice {
   claim if @center > old @center { result.confidence > 0.5 }
   claim (@center > old @center) == (result.reason is :more_is_better)
   claim (@center < old @center) == (result.reason is :fewer_is_better | :no_gain | :rise_undone)
+
+  // A finding comes only at the end of a round. It's added to the earlier ones, and the next is
+  // measured afresh, with the wave turned over.
+  spec is_finding = result.reason is :confirming | :more_is_better | :fewer_is_better | :no_gain
+    | :at_maximum | :at_minimum
+
+  claim if is_finding {
+    old @round.intervals == 31
+      and @round.intervals == 0
+      and @streak.findings == old @streak.findings + [@streak.finding]
+      and @record.is_empty()
+      and @wave.is_upright != old @wave.is_upright
+  }
+
+  // Nothing else adds one. An undone rise forgets them all, and what was measured since.
+  claim if not is_finding {
+    @streak.findings == old @streak.findings
+      or (result.reason is :lost_in_noise | :rise_undone and @streak.findings.is_empty())
+  }
+
+  claim if result.reason is :rise_undone { @streak.findings.is_empty() and @record.is_empty() }
+
+  // The center follows a finding just when it's the third like one in a row, and there's room.
+  spec can_rise = is_finding and old @center < old @max_workers
+  spec can_fall = is_finding and old @center > old @min_workers
+
+  claim (result.reason is :more_is_better) == (can_rise and @streak.in_a_row(:more_is_better) == 3)
+  claim (result.reason is :fewer_is_better)
+    == (can_fall and @streak.in_a_row(:fewer_is_better) == 3)
+  claim (result.reason is :no_gain) == (can_fall and @streak.in_a_row(:flat) == 3)
+
+  // A clear measurement is always a finding, unless it ends a rise that's taken back.
+  claim if old @round.intervals == 31 and @round.intervals == 0 and result.confidence > 0.5 {
+    is_finding or result.reason is :rise_undone
+  }
 
   // One move, even one that takes a rise back, is at most half of the center, or one worker.
   claim (@center - old @center).abs() <= max(1, old @center / 2)

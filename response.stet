@@ -58,6 +58,10 @@ pub type Record {
 
 pub fn Record.new() -> Record { Record {} }
 
+pub spec fn Record.is_empty(self) -> Bool {
+  @cycles.is_empty() and identical(@open_cycle, Cycle {}) and @beats_in_round == 0
+}
+
 // Adds one beat of the wave. Returns true if that completes a round.
 pub fn Record.add(edit self, side: Side, completed: F64, seconds: F64) -> Bool {
   throughput = completed / seconds

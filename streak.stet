@@ -9,14 +9,32 @@ import ./response { Finding }
 // Two aren't enough, since a background rhythm can slip half a cycle just as the wave turns over.
 const findings_needed = 3
 
-pub type Streak { pub readonly finding: Finding = :unclear, length: Int = 0 }
-  where 0 <= length <= findings_needed
+pub type Streak {
+  pub readonly finding: Finding = :unclear,
+  length: Int = 0,
+  // All that were added since `new`, with the oldest first.
+  pub readonly findings: ProofOnly<List<Finding>> = proof_only([]),
+} where 0 <= length <= findings_needed
+  claim @length == @in_a_row(@finding)
+  claim if @findings.last() is some(last) { last == @finding }
+
+// How many of the latest findings in a row are this one, counting up to three.
+pub spec fn Streak.in_a_row(self, finding: Finding) -> Int {
+  size = @findings.size
+  if size < 1 or @findings[size - 1] != finding { return 0 }
+  if size < 2 or @findings[size - 2] != finding { return 1 }
+  if size < 3 or @findings[size - 3] != finding { return 2 }
+  3
+}
 
 pub fn Streak.new() -> Streak { Streak {} }
 
 // Returns true if this finding is confirmed by the ones before it.
 pub fn Streak.add(edit self, finding: Finding) -> Bool {
+  claim @findings == old @findings + [finding]
+  claim result == (@in_a_row(finding) == 3)
+
   length = if finding == @finding { min(@length + 1, findings_needed) } else { 1 }
-  self = Streak { finding, length }
+  self = Streak { finding, length, findings: proof_only(@findings + [finding]) }
   length == findings_needed
 }

@@ -6,7 +6,8 @@ pub type Side = low | high
 // the workload favors neither.
 pub const beats_per_cycle = 4
 
-pub type Wave { beat: Int = 0, is_upright: Bool = true } where 0 <= beat < beats_per_cycle
+pub type Wave { beat: Int = 0, pub readonly is_upright: Bool = true }
+  where 0 <= beat < beats_per_cycle
 
 pub fn Wave.new() -> Wave { Wave {} }
 
