@@ -1,5 +1,6 @@
 // Laws about a whole history of reports. This file is only here for its proofs.
-import ./climber { Advice, Climber, Interval }
+import ./climber { Advice, Climber, Interval, Settings }
+import ./response { Finding }
 
 // Whatever is reported, no advice ever leaves the bounds that the user gave.
 pub fn advise_all(edit climber: Climber, intervals: [Interval]) -> List<Advice> {
@@ -60,6 +61,60 @@ pub fn undoes_costly_rises(
       last.reason is not :rise_undone
     }
   )
+}
+
+// The center stays where it started for the first 95 counted intervals.
+pub fn first_move_waits(settings: Settings, intervals: [Interval]) -> Bool {
+  require intervals.size < 96
+
+  claim result
+
+  // Settings that are refused have no history.
+  var climber = Climber.new(settings) catch _ { return true }
+  start = climber.center
+  for at, interval in intervals {
+    invariant climber.center == start and climber.rise is none
+    invariant is_waiting(climber, at, to_rise: true, to_fall: true)
+
+    if count(edit climber, interval).center != start { return false }
+  }
+
+  true
+}
+
+// The center doesn't swing. For 95 counted intervals after a fall it doesn't rise, and after a rise
+// it only falls to take one back. After a rise was taken back, it doesn't move at all.
+pub fn turn_waits(edit climber: Climber, first: Interval, later: [Interval]) -> Bool {
+  require later.size < 96
+
+  claim result
+
+  from = climber.center
+  is_undone = climber.report(first).reason is :rise_undone
+  to = climber.center
+  for at, interval in later {
+    invariant if is_undone { climber.center == to and climber.rise is none }
+    invariant is_waiting(climber, at, to_rise: to < from, to_fall: to > from or is_undone)
+
+    center = climber.center
+    advice = count(edit climber, interval)
+    if to < from and advice.center > center { return false }
+    if to > from and advice.center < center and advice.reason is not :rise_undone { return false }
+    if is_undone and advice.center != center { return false }
+  }
+
+  true
+}
+
+// Whether it's no nearer to these moves than so many intervals could have brought it from nothing.
+spec fn is_waiting(climber: Climber, intervals: Int, to_rise: Bool, to_fall: Bool) -> Bool {
+  (not to_rise or progress(climber, :more_is_better) <= intervals)
+    and (not to_fall
+      or max(progress(climber, :fewer_is_better), progress(climber, :flat)) <= intervals)
+}
+
+spec fn progress(climber: Climber, finding: Finding) -> Int {
+  32 * climber.streak.in_a_row(finding) + climber.round.intervals
 }
 
 spec fn work(intervals: [Interval]) -> Int { intervals.sum(interval => interval.completed) }
