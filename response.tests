@@ -48,6 +48,13 @@ test "one job more in each cycle could be rounding" {
     == [:unclear]
 }
 
+// With no noise, eight cycles have to differ by 10.2 / sqrt(8), or 3.6 jobs each.
+test "in one quiet round, four jobs more in each cycle are clear, and three aren't" {
+  extra = each(3.0, 4.0)
+  expect findings(1, (beat, _) => if beat % 4 == 1 { 50.0 + extra } else { 50.0 })
+    == [if extra == 4.0 { :more_is_better } else { :unclear }]
+}
+
 test "a faint response is heard in a longer window" {
   var rng = random.new(1)
   found = findings(16, (_, sign) => 1000.0 + 40.0 * sign + 100.0 * rng.normal())
@@ -66,9 +73,39 @@ test "the latest round outweighs a long past" {
   expect found[14] == :more_is_better and found[15] == :fewer_is_better
 }
 
+test "the steepness is that of the window that decided" {
+  reading = readings(4, (beat, sign) => if beat < 96 { 9000.0 } else { 1000.0 + 50.0 * sign })[3]
+  expect reading.steepness.is_near(0.5, 1e-12)
+}
+
+test "an unclear reading has the confidence of its best window" {
+  // One job more in each cycle for a round, which is best heard without the level round before it.
+  alone = readings(1, (beat, _) => if beat % 4 == 1 { 51.0 } else { 50.0 })[0]
+  after = readings(2, (beat, _) => if beat >= 32 and beat % 4 == 1 { 51.0 } else { 50.0 })[1]
+  expect after == alone and alone.finding == :unclear and alone.confidence > 0.0
+}
+
 test "throughput is flat only after a long, quiet measurement" {
   found = findings(16, (_, _) => 1000.0)
   expect found[..15].all(finding => finding == :unclear) and found[15] == :flat
+}
+
+test "throughput is flat only if a gentle slope would have been clear in the same noise" {
+  var flat_count = 0
+  for loudness in 1..=150 {
+    var rng = random.new(loudness)
+    level = List.filled_by(512, _ => 1000.0 + F64(loudness) * rng.normal())
+    reading = readings(16, (beat, _) => level[beat])[15]
+    if reading.finding != :flat { continue }
+    flat_count += 1
+    expect reading.steepness == 0.2
+
+    // A fifth of a percent less throughput for each percent more workers.
+    fall = 0.2 * 0.1 * level.sum() / 512.0
+    expect findings(16, (beat, sign) => level[beat] - fall * sign)[15] == :fewer_is_better
+  }
+
+  expect flat_count >= 30
 }
 
 test "a pool that completes nothing isn't flat" {
@@ -101,6 +138,29 @@ test "one round agrees with a plain t-test, and a check of the nearest neighbor"
   ratio = mean / max(10.2 * error, 5.0 * in_step.hypot(out_of_step))
   expect reading.confidence.is_near(ratio * ratio / (ratio * ratio + 1.0), 1e-9)
   expect (reading.finding == :more_is_better) == (ratio > 1.0)
+}
+
+// The chance that Student's t is above `margin`. As an angle, its density is a power of the cosine.
+fn chance_above(margin: F64, freedom: Int) -> F64 {
+  start = (margin / F64(freedom).sqrt()).atan()
+  area_from(start, freedom) / area_from(-pi / 2.0, freedom)
+}
+
+fn area_from(angle: F64, freedom: Int) -> F64 {
+  width = (pi / 2.0 - angle) / 1000.0
+  List
+    .filled_by(1000, step => angle + (F64(step) + 0.5) * width)
+    .sum(middle => width * middle.cos().pow(F64(freedom - 1)))
+}
+
+// This is from a printed table of Student's t.
+expect chance_above(2.365, freedom: 7).is_near(0.025, 1e-4)
+
+// A slip in a margin would only show once in thousands of measurements, so no simulation sees it.
+test "each window's margin gives noise just under 1 chance in 100,000 of pointing upward" {
+  window = each(Window.all)
+  expect window.neighbors < window.cycles
+  expect 0.75e-5 < chance_above(window.margin, freedom: window.neighbors) <= 1e-5
 }
 
 test "old cycles are forgotten" {
