@@ -204,12 +204,15 @@ pub fn Climber.report(edit self, interval: Interval) -> Advice {
   claim (@center - old @center).abs() <= max(1, old @center / 2)
 
   // The confidence is a score from 0 to 1, and never NaN. The reason agrees with it.
-  claim 0.0 <= result.confidence <= 1.0
+  claim 0.0 <= result.confidence <= 1.0 and result.confidence == @confidence
   claim if result.reason is :more_is_better | :fewer_is_better | :at_maximum {
     result.confidence > 0.5
   }
 
   claim if result.reason is :lost_in_noise | :no_gain { result.confidence <= 0.5 }
+  claim if result.reason is :measuring | :no_backlog | :not_applied | :no_room {
+    result.confidence == old @confidence
+  }
 
   if interval.workers != @workers() { return @advice(:not_applied) }
 

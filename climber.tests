@@ -40,6 +40,28 @@ test "a bound cuts the wave short" {
   expect first_counts(Settings { min_workers: 1, max_workers: 2 }, 2) == [1, 2]
 }
 
+test "a wave that's cut short doesn't make a slope look gentler" {
+  var climber = Climber.new(Settings { min_workers: 1000, max_workers: 9999 })
+
+  // From 1,000 to 1,100 workers, throughput rises 0.15% for each 1% more. That allows a full
+  // wobble.
+  for _ in 0..96 { _ = climber.report_busy(60_000 + 10 * climber.workers()) }
+  expect climber.center == 1100
+}
+
+test "the confidence is that of the latest measurement, whatever the reason" {
+  var climber = starting_at(50)
+  for _ in 0..31 { _ = climber.report_busy(100 * climber.workers()) }
+  clear = climber.report_busy(100 * climber.workers()).confidence
+  expect clear > 0.99
+
+  workers = climber.workers()
+  expect climber.report(Interval { completed: 0, backlog: 0, workers }).confidence == clear
+  expect climber.report(Interval { completed: 0, backlog: 1, workers: 0 }).confidence == clear
+  for _ in 0..31 { expect climber.report_busy(5000).confidence == clear }
+  expect climber.report_busy(5000).confidence == 0.0
+}
+
 test "equal bounds leave one count" {
   var climber = Climber.new(Settings { min_workers: 7, max_workers: 7 })
   for completed in 0..100 {
@@ -56,7 +78,10 @@ test "settings that make no sense are refused" {
   expect Climber.new(Settings { ..good, wobble_percent: each(0, 101) }) fails :wobble_out_of_range
 }
 
+expect "{BadSettings.min_below_one}" == "min_workers must be at least 1"
 expect "{BadSettings.max_below_min}" == "max_workers must be at least min_workers"
+expect "{BadSettings.start_out_of_bounds}" == "start must be from min_workers to max_workers"
+expect "{BadSettings.wobble_out_of_range}" == "wobble_percent must be from 1 to 100"
 
 test "the wave waits while there's no backlog" {
   var climber = starting_at(50)
