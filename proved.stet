@@ -51,9 +51,28 @@ pub fn undoes_costly_rises(
   count_all(edit climber, before[..31])
   from = climber.center
   has_risen = count(edit climber, before[31]).center > from
-  count_all(edit climber, after[..31])
-  last = count(edit climber, after[31])
   prove before == before[..31] + [before[31]] and after == after[..31] + [after[31]]
+
+  // If a round ended there, it left a rise to be judged just if the center rose.
+  prove if climber.round.intervals == 0 { has_risen == (climber.rise is not none) }
+  prove if has_risen {
+    climber.round.intervals == 0
+      and climber.rise is some(rise)
+      and rise.from == from
+      and rise.before.work == work(before)
+      and rise.before.micros == micros(before)
+  }
+
+  count_all(edit climber, after[..31])
+
+  // The last interval completes the round that it's compared with.
+  prove if has_risen {
+    climber.round.intervals == 31
+      and climber.round.work + after[31].completed == work(after)
+      and climber.round.micros + after[31].length.micros() == micros(after)
+  }
+
+  last = count(edit climber, after[31])
   proof_only(
     if has_risen and 2 * work(after) * micros(before) < work(before) * micros(after) {
       last.reason is :rise_undone and last.center == from
@@ -122,6 +141,17 @@ spec fn micros(intervals: [Interval]) -> Int { intervals.sum(interval => interva
 
 // Reports an interval so that it's counted: it ran as advised, and had work waiting.
 fn count(edit climber: Climber, interval: Interval) -> Advice {
+  claim if old climber.min_workers < old climber.max_workers {
+    if old climber.round.intervals == 31
+        and old climber.rise is some(rise)
+        and 2 * (old climber.round.work + interval.completed) * rise.before.micros
+          < rise.before.work * (old climber.round.micros + interval.length.micros()) {
+      result.reason is :rise_undone and result.center == rise.from
+    } else {
+      result.reason is not :rise_undone
+    }
+  }
+
   climber.report(Interval {
     ..interval,
     backlog: max(1, interval.backlog),
