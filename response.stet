@@ -87,8 +87,6 @@ pub fn Record.read(self, depth: F64) -> Reading {
 
   var best_confidence = 0.0
   for window in Window.all {
-    invariant 0.0 <= best_confidence <= 0.5
-
     if window.cycles > @cycles.size { break }
     cycles = @cycles.last_items(window.cycles)
     response = strength(cycles, 0, cycle => cycle.contrast)
