@@ -70,12 +70,21 @@ The reports can't tell a limit, such as a deadlock above 20 workers, from an out
 
 ## How sure it is
 **Proved,** for every history of reports:
-- The recommended count is within your bounds.
+- The recommended count is within your bounds. It's one wobble above or below the center, unless a bound comes first.
 - An interval with no backlog, or in which the advice wasn't applied, changes nothing. So it can't raise the count, then or later.
-- The center rises only with a confidence above one half, and so never with `lost_in_noise`. The reason always says which way it moved.
-- In any 64 counted intervals in a row, the last gets `rise_undone` exactly when the 32nd raised the center and throughput then fell to less than half. The center is then back where it stood before that rise.
+- The confidence is from 0 to 1. The center rises only with a confidence above one half, and so never with `lost_in_noise`. The reason always says which way it moved.
+- Except to take a rise back, the center moves exactly when a measurement gives the third like finding in a row and no bound is in the way. A clear measurement is always a finding, unless a rise is taken back. After each finding the wave turns over, and measuring starts afresh.
+- So the center stays put for the first 95 counted intervals. For 95 after a fall it doesn't rise, and for 95 after a rise it falls only to take one back.
+- One move is at most half of the center, except that a center of 1 can rise to 2.
+- In any 64 counted intervals in a row, the last gets `rise_undone` exactly when the 32nd raised the center and throughput then fell to less than half. The center is then back where it stood before that rise. All findings and measurements are forgotten, and it stays there for the next 95 counted intervals.
 - `Climber.new` refuses just the settings that are out of range, and no call panics.
 
-**Only tested,** on simulated pools: that the confidence tells a response from noise, that the center finds and follows the peak, and that the next rise after `rise_undone` takes three new findings. The tests have random noise, drift, stalls, deadlocks, queues and background load in many rhythms. Chance can still imitate a response, though 60 million intervals of pure noise raised the center not once.
+**The proofs stop at the measurement.** They say what's done with a finding and its confidence, and not that either is right about your pool.
 
-**Checked at run time,** as you build an `Interval`: a negative `completed` or `backlog`, or a `length` that isn't positive, is a panic.
+**Only tested:**
+- What a measurement finds, and that the confidence tells a response from noise. The margins are checked against Student's t. Chance can still imitate a response, though 60 million intervals of pure noise raised the center not once.
+- That the center finds and follows the peak, on simulated pools with random noise, drift, stalls, deadlocks, queues and background load in many rhythms.
+- Which unclear measurements break a row of findings, and when the reason is `confirming`, `at_maximum` or `at_minimum`. These are compared with a plain model.
+- The wave's rhythm, and the length of each move within its limit, such as that a retried rise is shorter.
+
+**Checked at run time,** as you build an `Interval`: a `completed` or `backlog` that's negative or above 2^56, or a `length` that isn't positive, is a panic.
