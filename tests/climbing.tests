@@ -60,6 +60,31 @@ test "the center moves once a finding is confirmed, and then after every round" 
   expect history[127].reason == :more_is_better and history[127].center == 65
 }
 
+test "a gentle slope shortens a move" {
+  // Throughput rises 0.075% for each 1% more workers, which allows 7 workers of the wobble's 10.
+  var climber = starting_at(100)
+  _ = run(edit climber, 96, (_, workers) => 92_500.0 + 75.0 * F64(workers))
+  expect climber.center == 107
+}
+
+test "a turn goes half as far as the last move, even if the row started over in between" {
+  var climber = starting_at(100)
+  history = run(edit climber, 160, (_, workers) => 100.0 * F64(workers))
+  expect history[158].center == 130 and history[159].center == 170
+
+  // One job more on the wave's low side leans against the findings so far.
+  leaning = run(edit climber, 32, (at, workers) => if at < 2 and workers < 170 {
+    13_001.0
+  } else {
+    13_000.0
+  })
+
+  expect leaning[31].reason == :lost_in_noise
+
+  _ = run(edit climber, 96, (_, workers) => 30_000.0 - 100.0 * F64(workers))
+  expect climber.center == 150
+}
+
 test "noise alone doesn't raise the center" {
   var rng = random.new(each(1..=8)), climber = starting_at(50)
   history = run(edit climber, 4096, (_, _) => 1000.0 + 200.0 * rng.normal())

@@ -111,6 +111,17 @@ test "the next rise takes three new findings, and is shorter" {
   expect history[..95].all(advice => advice.center == 50) and history[95].center == 52
 }
 
+test "each retry of a long rise goes half as far, down to half a wobble" {
+  var climber = up_to_256(start: 100)
+  history = run(edit climber, 160, (_, workers) => 100.0 * F64(workers))
+  expect history[158].center == 130 and history[159].center == 170
+
+  for stride in [20, 10, 6, 6] {
+    expect repeat(edit climber, 32, completed: 0).center == 130
+    expect run(edit climber, 96, (_, workers) => 100.0 * F64(workers))[95].center == 130 + stride
+  }
+}
+
 // A response that's too faint to be clear in 32 intervals, and is clear in 64.
 fn run_faintly(edit climber: Climber, intervals: Size) -> List<Advice> {
   center = climber.center
