@@ -18,4 +18,8 @@ pub fn Wave.side(self) -> Side {
 pub fn Wave.advance(edit self) { @beat = (@beat + 1) % beats_per_cycle }
 
 // Swaps the sides of all the beats to come.
-pub fn Wave.turn_over(edit self) { @is_upright = not @is_upright }
+pub fn Wave.turn_over(edit self) {
+  claim @beat == old @beat and @side() != (old self).side()
+
+  @is_upright = not @is_upright
+}
