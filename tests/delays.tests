@@ -1,4 +1,6 @@
 // Pools whose throughput follows the worker count late.
+import climber { Climber, Settings }
+import random
 import ./pools { hill, run, starting_at }
 
 test "a pool whose jobs finish one interval late isn't worn down" {
@@ -6,4 +8,31 @@ test "a pool whose jobs finish one interval late isn't worn down" {
   history = run(edit climber, 10_000, (_, workers) => hill(40, replace(edit earlier, workers)))
   expect climber.center == 30
   expect history.all(advice => advice.reason is :measuring | :lost_in_noise)
+}
+
+type Start = Int where 2 <= it <= 500
+type Wobble = Int where 1 <= it <= 100
+type Noise = Int where 0 <= it <= 20
+
+test "workers that all pull their weight are never said to add nothing, however late it shows" (
+  start: Start,
+  wobble_percent: Wobble,
+  noise_percent: Noise,
+  seed: u32,
+) {
+  // The wave repeats after four intervals, so longer delays look like these.
+  half_intervals = each(0..8)
+  var climber = Climber.new(Settings { min_workers: 1, max_workers: 1000, start, wobble_percent })
+  var rng = random.new(seed), counts = List.filled(4, Int(start))
+  history = run(edit climber, 1600, (_, workers) => {
+    counts.insert(0, workers)
+    counts.truncate(5)
+    delayed = counts[half_intervals / 2] + counts[(half_intervals + 1) / 2]
+    50.0 * F64(delayed) * (1.0 + F64(noise_percent) / 100.0 * rng.normal())
+  })
+
+  expect history.all(advice => advice.reason != :no_gain)
+
+  // With a longer delay, the response can look reversed.
+  if half_intervals <= 2 { expect history.all(advice => advice.center >= start) }
 }
