@@ -14,6 +14,7 @@ None.
 ## Other rules that a user would notice
 - Except to take a rise back, the center moves only after three like findings in a row, so a first move or a turn takes at least 96 intervals. Along a slope it can then move every 32.
 - A measurement that's lost in noise isn't a finding, and doesn't break the row unless it leans the opposite way to `more_is_better` or `fewer_is_better`. The row then starts over.
+- `no_gain` needs throughput that doesn't follow the wave's rhythm, even late. So a pool whose response is one interval late keeps its workers, and so does one with a clear background load in that rhythm.
 - One move is at least one worker, and at most half of the center. A center of 1 can rise to 2.
 - Taking a rise back counts as a turn, so each new try takes a shorter stride, down to half a wobble or one worker.
 - With `rise_undone`, the confidence is still that of the latest measurement, which has no say in it.

@@ -42,7 +42,7 @@ fn main() {
 | `workers` | How many workers really ran. |
 | `length` | How long it lasted. Leave it out if all intervals are equally long. |
 
-**Make an interval several times as long as a job.** Throughput has to respond within the interval in which the count changed. If it lags by a whole interval the response is lost, and if it lags by two it looks reversed.
+**Make an interval several times as long as a job.** Throughput has to respond within the interval in which the count changed. If it lags by a whole interval the response is lost, and the center stays. If it lags by more than one and less than three, the response looks reversed, and the center runs away from the peak with full confidence. If it's spread over four intervals or more, as in a moving average, it can look flat, and the center then sinks to `min_workers`.
 
 ## What it returns
 `Advice` has the `workers` to run next, the `center`, a `confidence` and a `reason`. The confidence is that of the latest measurement, from 0 to 1, and above one half the response is clear. It's a score, and not a probability.
@@ -84,6 +84,7 @@ The reports can't tell a limit, such as a deadlock above 20 workers, from an out
 **Only tested:**
 - What a measurement finds, and that the confidence tells a response from noise. The margins are checked against Student's t. Chance can still imitate a response, though 60 million intervals of pure noise raised the center not once.
 - That the center finds and follows the peak, on simulated pools with random noise, drift, stalls, deadlocks, queues and background load in many rhythms.
+- That a response with a fixed delay isn't taken for `no_gain`.
 - Which unclear measurements break a row of findings, and when the reason is `confirming`, `at_maximum` or `at_minimum`. These are compared with a plain model.
 - The wave's rhythm, and the length of each move within its limit, such as that a retried rise is shorter.
 

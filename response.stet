@@ -40,7 +40,7 @@ data Cycle {
   // The throughput on the wave's high side less that on its low side.
   contrast: F64 = 0.0,
   // The throughput in the cycle's first half less that in its second. A rhythm that slips against
-  // the wave moves between the contrast and this.
+  // the wave moves between the contrast and this. A response that's one interval late is all here.
   tilt: F64 = 0.0,
   // The throughput on both sides together.
   total: F64 = 0.0,
@@ -107,9 +107,10 @@ pub fn Record.read(self, depth: F64) -> Reading {
     if confidence > best_confidence { best_confidence = confidence }
 
     // Only the longest window may say this. Trying fewer workers costs throughput at the edge of a
-    // plateau, so it should be rare.
+    // plateau, so it should be rare. Throughput that follows the wave late isn't flat either.
     if window == :longest
         and response <= 0.0
+        and late_response(cycles) < threshold
         and threshold < gentle_steepness * full_response(cycles, depth) {
       return Reading { finding: :flat, confidence: best_confidence, steepness: gentle_steepness }
     }
@@ -131,6 +132,15 @@ pub fn Record.leans_against(self, finding: Finding) -> Bool {
 // What the response would be if throughput were in proportion to the worker count.
 fn full_response(cycles: [Cycle], depth: F64) -> F64 {
   depth * cycles.sum(cycle => cycle.total) / F64(cycles.size)
+}
+
+// How much of the tilt can't be put down to a change in the workload. A drift or a step tilts the
+// cycles too, though in all by at most half of what it does to a cycle's total.
+fn late_response(cycles: [Cycle]) -> F64 {
+  require not cycles.is_empty()
+
+  change = (cycles[cycles.size - 1].total - cycles[0].total).abs()
+  strength(cycles, 0, cycle => cycle.tilt).abs() - change / 2.0 / F64(cycles.size)
 }
 
 // How strongly throughput follows a rhythm that gains or loses `slips` half cycles on the wave

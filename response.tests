@@ -90,6 +90,16 @@ test "throughput is flat only after a long, quiet measurement" {
   expect found[..15].all(finding => finding == :unclear) and found[15] == :flat
 }
 
+test "a drift or a step in the workload isn't taken for a late response" {
+  change = each(-5000.0, 5000.0)
+  expect findings(16, (beat, _) => 9000.0 + change * F64(beat) / 512.0)[15] == :flat
+
+  // These are between two cycles, and in the middle of one.
+  step_at = each(200, 202)
+  expect findings(16, (beat, _) => if beat < step_at { 9000.0 } else { 9000.0 + change })[15]
+    == :flat
+}
+
 test "throughput is flat only if a gentle slope would have been clear in the same noise" {
   var flat_count = 0
   for loudness in 1..=150 {
