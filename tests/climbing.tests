@@ -9,6 +9,13 @@ test "it finds the top of a hill, from below or above, and stays there" {
   expect history[1000..].all(advice => hill(best, advice.center) >= 0.96 * hill(best, best))
 }
 
+test "the widest wave doesn't carry the center away from the top" {
+  settings = Settings { min_workers: 1, max_workers: 1000, start: 40, wobble_percent: 100 }
+  var climber = Climber.new(settings)
+  history = run(edit climber, 3000, (_, workers) => hill(40, workers))
+  expect history.all(advice => 20 <= advice.center <= 80)
+}
+
 test "it settles at a sharp peak, and doesn't keep jumping over it" {
   best = each(10, 37, 100, 400)
   var climber = starting_at(each(1, 1000))
