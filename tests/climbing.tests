@@ -1,6 +1,6 @@
 import climber { Climber, Settings }
 import random
-import ./pools { hill, ridge, run, starting_at }
+import ./pools { Wobble, hill, ridge, run, starting_at }
 
 test "it finds the top of a hill, from below or above, and stays there" {
   best = each(4, 24, 300)
@@ -14,6 +14,20 @@ test "the widest wave doesn't carry the center away from the top" {
   var climber = Climber.new(settings)
   history = run(edit climber, 3000, (_, workers) => hill(40, workers))
   expect history.all(advice => 20 <= advice.center <= 80)
+}
+
+type Best = Int where 1 <= it <= 300
+type Start = Int where 1 <= it <= 1000
+
+test "any wobble that's accepted ends up near the top, with most of its throughput" (
+  best: Best,
+  start: Start,
+  wobble_percent: Wobble,
+) {
+  var climber = Climber.new(Settings { min_workers: 1, max_workers: 1000, start, wobble_percent })
+  history = run(edit climber, 3000, (_, workers) => 1000.0 * hill(best, workers))[1500..]
+  expect history.all(advice => best / 2 <= advice.center <= best * 2)
+  expect history.sum(advice => hill(best, advice.workers)) >= 0.75 * 1500.0 * hill(best, best)
 }
 
 test "it settles at a sharp peak, and doesn't keep jumping over it" {

@@ -1,7 +1,7 @@
 // Pools whose throughput follows the worker count late.
 import climber { Climber, Settings }
 import random
-import ./pools { hill, run, starting_at }
+import ./pools { Wobble, hill, run, starting_at }
 
 test "a pool whose jobs finish one interval late isn't worn down" {
   var climber = starting_at(30), earlier = 30
@@ -11,7 +11,6 @@ test "a pool whose jobs finish one interval late isn't worn down" {
 }
 
 type Start = Int where 2 <= it <= 500
-type Wobble = Int where 1 <= it <= 100
 type Noise = Int where 0 <= it <= 20
 
 test "workers that all pull their weight are never said to add nothing, however late it shows" (

@@ -1,6 +1,8 @@
 // Made-up pools for the other tests, which see only what a user of the package would.
 import climber { Advice, Climber, Interval, Settings }
 
+pub type Wobble = Int where 1 <= it <= 100
+
 // Gunther's universal scalability law: a smooth hill whose top is at `best` workers.
 pub fn hill(best: Int, workers: Int) -> F64 {
   n = F64(workers)
