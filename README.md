@@ -33,7 +33,7 @@ fn main() {
 |-|-|
 | `min_workers`, `max_workers` | The bounds. The minimum is at least 1. |
 | `start` | The first center, which is `min_workers` if you leave it out. |
-| `wobble_percent` | How far the wave goes to each side, from 1 to 100. It's 10 by default, and at least one worker. A wider wave is heard through more noise, and costs more throughput. |
+| `wobble_percent` | How far the wave goes to each side, from 1 to 100. It's 10 by default, and at least one worker. The low side stops at half of the center. A wider wave is heard through more noise, and costs more throughput. |
 
 | `Interval` | |
 |-|-|
@@ -70,7 +70,7 @@ The reports can't tell a limit, such as a deadlock above 20 workers, from an out
 
 ## How sure it is
 **Proved,** for every history of reports:
-- The recommended count is within your bounds. It's one wobble above or below the center, unless a bound comes first.
+- The recommended count is within your bounds. It's one wobble above or below the center, as the wave says, unless a bound or half of the center comes first.
 - An interval with no backlog, or in which the advice wasn't applied, changes nothing. So it can't raise the count, then or later.
 - The confidence is from 0 to 1. The center rises only with a confidence above one half, and so never with `lost_in_noise`. The reason always says which way it moved.
 - Except to take a rise back, the center moves exactly when a measurement gives the third like finding in a row and no bound is in the way. A clear measurement is always a finding, unless a rise is taken back. After each finding the wave turns over, and measuring starts afresh.

@@ -10,7 +10,7 @@ import ./response { Reading, Record }
 import ./streak { Streak }
 import ./stride { Direction, Stride }
 import ./tally { Tally }
-import ./wave { Wave }
+import ./wave { Side, Wave }
 
 must not panic
 
@@ -19,7 +19,8 @@ pub data Settings {
   max_workers: Int,
   // The first center. If it's left out, that is min_workers.
   start: Int? = none,
-  // How far the wave goes to each side, as a share of the center. It goes at least one worker.
+  // How far the wave goes to each side, as a share of the center. It goes at least one worker, and
+  // never more than halfway down to none.
   wobble_percent: Int = 10,
 }
 
@@ -134,13 +135,17 @@ pub fn Climber.new(settings: Settings) -> Climber fails BadSettings {
 pub fn Climber.workers(self) -> Int {
   claim @min_workers <= result <= @max_workers
 
-  // It's one wobble to either side of the center, unless a bound comes first.
+  // It's one wobble from the center on the wave's side, unless a bound comes first. Downward, so
+  // does half of the center.
   spec wobble = max(1, @center * @wobble_percent / 100)
 
-  claim result == max(@center - wobble, @min_workers)
-    or result == min(@center + wobble, @max_workers)
+  claim if @wave.side() is :high {
+    result == min(@center + wobble, @max_workers)
+  } else {
+    result == max(max(@center - wobble, (@center + 1) / 2), @min_workers)
+  }
 
-  @toward(if @wave.side() is :high { :up } else { :down }, @wobble())
+  @workers_on(@wave.side())
 }
 
 // Takes in one interval, and says how many workers to run in the next.
@@ -285,12 +290,20 @@ fn Climber.advice(self, reason: Reason) -> Advice {
   Advice { workers: @workers(), center: @center, confidence: @confidence, reason }
 }
 
-// How far the wave goes to each side of the center, where no bound is in its way.
+// How far the wave goes to each side of the center, where nothing cuts it short.
 fn Climber.wobble(self) -> Int { max(1, Int(i128(@center) * @wobble_percent / 100)) }
 
+fn Climber.workers_on(self, side: Side) -> Int {
+  match side {
+    :high => @toward(:up, @wobble())
+    // A side with almost no workers would lose to the other, however far past the peak that was.
+    :low => @toward(:down, min(@wobble(), max(1, @center / 2)))
+  }
+}
+
 fn Climber.depth(self) -> F64 {
-  high = @toward(:up, @wobble())
-  low = @toward(:down, @wobble())
+  high = @workers_on(:high)
+  low = @workers_on(:low)
   F64(high - low) / (F64(high) + F64(low))
 }
 

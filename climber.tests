@@ -40,6 +40,13 @@ test "a bound cuts the wave short" {
   expect first_counts(Settings { min_workers: 1, max_workers: 2 }, 2) == [1, 2]
 }
 
+test "the wave goes at most halfway down to none" {
+  settings = Settings { min_workers: 1, max_workers: 100, start: 40, wobble_percent: 100 }
+  expect first_counts(settings, 2) == [20, 80]
+  expect first_counts(Settings { ..settings, start: 5 }, 2) == [3, 10]
+  expect first_counts(Settings { ..settings, wobble_percent: 50 }, 2) == [20, 60]
+}
+
 test "a wave that's cut short doesn't make a slope look gentler" {
   var climber = Climber.new(Settings { min_workers: 1000, max_workers: 9999 })
 

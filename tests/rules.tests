@@ -29,7 +29,7 @@ test "a maximum can be as large as an Int" {
   max_workers = Int.max_value()
   settings = Settings { min_workers: 1, max_workers, start: max_workers, wobble_percent: 100 }
   var climber = Climber.new(settings)
-  history = run(edit climber, 96, (_, workers) => F64(workers))
+  history = run(edit climber, 96, (_, workers) => F64(workers) / 128.0)  // That fits in a Size.
   expect history[0].workers == max_workers and history[95].reason == :at_maximum
 }
 
