@@ -122,6 +122,13 @@ test "each retry of a long rise goes half as far, down to half a wobble" {
   }
 }
 
+test "a rise that the maximum cut short isn't retried in full" {
+  var climber = Climber.new(Settings { min_workers: 1, max_workers: 23 })
+  history = run(edit climber, 448, (_, workers) => cliff(20, workers))
+  expect history[319].center == 23 and history[351].center == 19
+  expect history[447].center == 21
+}
+
 // A response that's too faint to be clear in 32 intervals, and is clear in 64.
 fn run_faintly(edit climber: Climber, intervals: Size) -> List<Advice> {
   center = climber.center
