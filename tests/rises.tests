@@ -1,6 +1,7 @@
 // Whatever the pool is like, a rise that costs more than half of its throughput doesn't stand.
 import climber { Advice, Climber, Interval, Settings }
 import random
+import ./pools { Wobble, run }
 
 // What goes wrong with a pool whose workers otherwise complete 100 jobs a second each.
 type Trouble = nothing | limit_on_workers | outage | slow_intervals | short_intervals
@@ -88,6 +89,32 @@ test "just the rises that cost more than half are taken back, and the next takes
     if ends_costly_rise(history, at) {
       expect entry.advice.center == history[at - 32].center
       expect history[at + 1..].first_items(95).all(later => later.advice.center <= later.center)
+    }
+  }
+}
+
+type Room = Int where 1 <= it <= 300
+
+test "whichever rise is taken back, each new try goes at most half as far, or half a wobble" (
+  below_start: u8,
+  room: Room,
+  wobble_percent: Wobble,
+) {
+  start = 1 + Int(below_start)
+  max_workers = start + room
+  var climber = Climber.new(Settings { min_workers: 1, max_workers, start, wobble_percent })
+  _ = run(edit climber, 64, (_, workers) => 100.0 * F64(workers))
+
+  // Each rise is made to fail in a copy, while the original climbs on.
+  while climber.center < max_workers {
+    from = climber.center
+    _ = run(edit climber, 32, (_, workers) => 100.0 * F64(workers))
+    var failing = copy climber
+    for _ in 0..3 {
+      tried = failing.center - from
+      expect run(edit failing, 32, (_, _) => 0.0)[31].center == from
+      _ = run(edit failing, 96, (_, workers) => 100.0 * F64(workers))
+      expect 1 <= failing.center - from <= max(max(1, tried / 2), from * wobble_percent / 200)
     }
   }
 }
