@@ -16,7 +16,7 @@ None.
 - A measurement that's lost in noise isn't a finding, and doesn't break the row unless it leans the opposite way to `more_is_better` or `fewer_is_better`. The row then starts over.
 - `no_gain` needs throughput that doesn't follow the wave's rhythm, even late. So a pool whose response is one interval late keeps its workers, and so does one with a clear background load in that rhythm.
 - One move is at least one worker, and at most half of the center. A center of 1 can rise to 2.
-- Taking a rise back counts as a turn, so each new try takes a shorter stride, down to half a wobble or one worker.
+- Taking a rise back counts as a turn, so each new try goes at most half as far as the rise really went, down to half a wobble or one worker.
 - With `rise_undone`, the confidence is still that of the latest measurement, which has no say in it.
 - The wave goes on while the response is lost in noise, so the count still wobbles above the center. A bound cuts the wave short on that side.
 - An idle pool isn't shrunk. Its advice stays as it was, and what was measured before still counts when the backlog returns.

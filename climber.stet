@@ -252,10 +252,10 @@ pub fn Climber.report(edit self, interval: Interval) -> Advice {
 fn Climber.undo(edit self, rise: Rise) {
   require @rise is none, @round.intervals == 0, @min_workers <= rise.from < @center
 
+  @stride.turn_back(@center - rise.from)
   @center = rise.from
   @record = Record.new()
   @streak = Streak.new()
-  @stride.turn_back()
 }
 
 fn Climber.follow(edit self, reading: Reading) -> Reason {

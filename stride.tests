@@ -18,14 +18,15 @@ test "a stride doesn't grow straight after a turn" {
 }
 
 test "each try after an undone rise is half as long, down to half a wobble" {
-  var stride = Stride.new()
+  var stride = Stride.new(), distance = 0
   for _ in 0..3 {
-    _ = stride.next(:up, center: 1000, wobble: 100, steepness: 1.0)
+    distance = stride.next(:up, center: 1000, wobble: 100, steepness: 1.0)
   }
 
   tries = List.filled_by(4, _ => {
-    stride.turn_back()
-    stride.next(:up, center: 1000, wobble: 100, steepness: 1.0)
+    stride.turn_back(distance)
+    distance = stride.next(:up, center: 1000, wobble: 100, steepness: 1.0)
+    distance
   })
 
   expect tries == [200, 100, 50, 50]
@@ -34,7 +35,7 @@ test "each try after an undone rise is half as long, down to half a wobble" {
 test "a fall straight after an undone rise doesn't grow" {
   var stride = Stride.new()
   expect stride.next(:up, center: 1000, wobble: 100, steepness: 1.0) == 100
-  stride.turn_back()
+  stride.turn_back(100)
   expect stride.next(:down, center: 1000, wobble: 100, steepness: 1.0) == 100
 }
 
