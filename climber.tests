@@ -56,6 +56,15 @@ test "a wave that's cut short doesn't make a slope look gentler" {
   expect climber.center == 1100
 }
 
+test "a wave that stops halfway down doesn't make a slope look gentler" {
+  settings = Settings { min_workers: 1, max_workers: 9999, start: 1000, wobble_percent: 60 }
+  var climber = Climber.new(settings)
+
+  // From 500 to 1,600 workers, throughput rises 0.4% for each 1% more. That allows 400 workers.
+  for _ in 0..96 { _ = climber.report_busy(1570 + climber.workers()) }
+  expect climber.center == 1400
+}
+
 test "the confidence is that of the latest measurement, whatever the reason" {
   var climber = starting_at(50)
   for _ in 0..31 { _ = climber.report_busy(100 * climber.workers()) }
@@ -67,6 +76,17 @@ test "the confidence is that of the latest measurement, whatever the reason" {
   expect climber.report(Interval { completed: 0, backlog: 1, workers: 0 }).confidence == clear
   for _ in 0..31 { expect climber.report_busy(5000).confidence == clear }
   expect climber.report_busy(5000).confidence == 0.0
+}
+
+test "a response that's lost in noise still has its confidence" {
+  var climber = starting_at(50)
+  for _ in 0..31 {
+    _ = climber.report_busy(if climber.workers() > 50 { 101 } else { 100 })
+  }
+
+  // Each cycle differs by two jobs, where 10.2 / sqrt(8) would be clear.
+  advice = climber.report_busy(100)
+  expect advice.reason == :lost_in_noise and advice.confidence.is_near(4.0 / (4.0 + 13.005), 1e-9)
 }
 
 test "equal bounds leave one count" {
@@ -109,14 +129,15 @@ test "advice is repeated until it's applied" {
 }
 
 test "a timer that runs late with more workers isn't taken for more throughput" {
+  tick = each(1ms, 1us)
   var climber = starting_at(50)
   for _ in 0..2000 {
-    ms = 1000 + 4 * climber.workers()
+    ticks = 1000 + 4 * climber.workers()
     interval = Interval {
-      completed: 7 * ms,
+      completed: 7 * ticks,
       backlog: 1,
       workers: climber.workers(),
-      length: ms * 1ms,
+      length: ticks * tick,
     }
 
     expect climber.report(interval).center <= 50

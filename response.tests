@@ -90,6 +90,12 @@ test "throughput is flat only after a long, quiet measurement" {
   expect found[..15].all(finding => finding == :unclear) and found[15] == :flat
 }
 
+test "a late response isn't flat, even if it's faint or the workload drifts" {
+  late_side = each([0.0, 0.0, 1.0, 1.0], [1.0, 1.0, 0.0, 0.0])
+  expect findings(16, (beat, _) => 1000.0 + 0.5 * late_side[beat % 4])[15] == :unclear
+  expect findings(16, (beat, _) => 9000.0 + F64(beat) + 50.0 * late_side[beat % 4])[15] == :unclear
+}
+
 test "a drift or a step in the workload isn't taken for a late response" {
   change = each(-5000.0, 5000.0)
   expect findings(16, (beat, _) => 9000.0 + change * F64(beat) / 512.0)[15] == :flat
