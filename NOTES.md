@@ -1,7 +1,9 @@
 # Notes
 
 ## Open questions about the spec
-None.
+1. **Should a fall that wrecks throughput be taken back, as a rise is?** Today it isn't, so the package can stop a healthy pool for good. Take one that completes 2,000 jobs with 24 workers or more and deadlocks with fewer, with bounds of 1 and 256 and a start of 256. Report 7,168 lowers the center from 26 to 21, and it stays there. Going back would be a rise with a confidence of 0, which the spec forbids, so it needs an exception to rule 4. The alternative is falls so short that the new wave overlaps the old, which slows every descent.
+2. **Must background load be told from a response in a pool that's slow to apply its advice?** Today it isn't always, which falls short of rule 4's intent. The intervals that are left out stretch the wave, so that turning it over no longer reverses it against the background. Take a pool that needs three intervals for each change, and whose throughput ignores its workers but swells by 30% every ten. In 2,500 intervals the center goes from 50 to 280 or to 3, depending on the phase. A quiet, steady drift raises it too, if only adding workers is slow. Turning the wave over at irregular times should cure it, but would change when every move comes.
+3. **Must it cope with throughput that's more than one interval late?** Today it doesn't, and README.md asks for longer intervals. With a delay of 1.5 intervals and a peak at 40, the center goes from 30 to 1, or from 100 to its maximum. The alternative is a setting for how many intervals to wait after each change.
 
 ## Rules that must always hold
 1. I'm never told to run fewer workers than my minimum, or more than my maximum.
@@ -21,4 +23,4 @@ None.
 - The wave goes on while the response is lost in noise, so the count still wobbles above the center. A bound cuts the wave short on that side.
 - An idle pool isn't shrunk. Its advice stays as it was, and what was measured before still counts when the backlog returns.
 - Advice that's never applied is repeated forever, so `max_workers` must be a count that the pool can reach.
-- Background load with the wave's own period of four intervals holds the center still if it's stronger than the response. Another interval length gets around that.
+- Background load with the wave's own period of four intervals holds the center still if it's stronger than the response. Another interval length gets around that. If intervals are left out now and then, such a load can occasionally move the center.

@@ -44,6 +44,8 @@ fn main() {
 
 **Make an interval several times as long as a job.** Throughput has to respond within the interval in which the count changed. If it lags by a whole interval the response is lost, and the center stays. If it lags by more than one and less than three, the response looks reversed, and the center runs away from the peak with full confidence. If it's spread over four intervals or more, as in a moving average, it can look flat, and the center then sinks to `min_workers`.
 
+**Make it longer than a resize takes, too.** If several intervals are `not_applied` at each change, background load or a steady drift can pass for a response, and move the center far in either direction.
+
 ## What it returns
 `Advice` has the `workers` to run next, the `center`, a `confidence` and a `reason`. The confidence is that of the latest measurement, from 0 to 1, and above one half the response is clear. It's a score, and not a probability.
 
@@ -68,6 +70,8 @@ The reports can't tell a limit, such as a deadlock above 20 workers, from an out
 
 **This doesn't rescue a pool that starts beyond such a limit, or that collapses with no rise just before.** If you know of a limit, keep `max_workers` within it.
 
+**A fall is never taken back.** If your pool deadlocks with too few workers, a fall can stop it for good, so keep `min_workers` at a count that's safe.
+
 ## How sure it is
 **Proved,** for every history of reports:
 - The recommended count is within your bounds. It's one wobble above or below the center, as the wave says, unless a bound or half of the center comes first.
@@ -83,7 +87,7 @@ The reports can't tell a limit, such as a deadlock above 20 workers, from an out
 
 **Only tested:**
 - What a measurement finds, and that the confidence tells a response from noise. The margins are checked against Student's t. Chance can still imitate a response, though 60 million intervals of pure noise raised the center not once.
-- That the center finds and follows the peak, on simulated pools with random noise, drift, stalls, deadlocks, queues and background load in many rhythms.
+- That the center finds and follows the peak, on simulated pools with random noise, drift, stalls, deadlocks, queues and background load in many rhythms. The pools with background load apply their advice at once.
 - That a response with a fixed delay isn't taken for `no_gain`.
 - Which unclear measurements break a row of findings, and when the reason is `confirming`, `at_maximum` or `at_minimum`. These are compared with a plain model.
 - The wave's rhythm, and the length of each move within its limit, such as that a retried rise is shorter.
