@@ -20,7 +20,7 @@ pub data Settings {
   // The first center. If it's left out, that is min_workers.
   start: Int? = none,
   // How far the wave goes to each side, as a share of the center. It goes at least one worker, and
-  // never more than halfway down to none.
+  // its low side stops at half of the center.
   wobble_percent: Int = 10,
 }
 
@@ -135,8 +135,8 @@ pub fn Climber.new(settings: Settings) -> Climber fails BadSettings {
 pub fn Climber.workers(self) -> Int {
   claim @min_workers <= result <= @max_workers
 
-  // It's one wobble from the center on the wave's side, unless a bound comes first. Downward, so
-  // does half of the center.
+  // It's one wobble from the center on the wave's side, unless a bound or half of the center comes
+  // first.
   spec wobble = max(1, @center * @wobble_percent / 100)
 
   claim if @wave.side() is :high {
