@@ -1,7 +1,7 @@
 // Pools whose throughput collapses after a fall.
 import climber { Climber, Settings }
 import random
-import ./pools { run }
+import ./pools { Wobble, run }
 
 fn up_to_256(start: Int) -> Climber {
   Climber.new(Settings { min_workers: 1, max_workers: 256, start })
@@ -38,4 +38,26 @@ test "a pool that does better down to a limit keeps half of its best throughput"
   })
 
   expect total / 1000.0 >= ledge(limit, limit) / 2.0
+}
+
+type Limit = Int where 2 <= it <= 200
+
+test "no pool that works at its start is left stopped, wherever it deadlocks below that" (
+  limit: Limit,
+  headroom: u8,
+  wobble_percent: Wobble,
+  is_plateau: Bool,
+) {
+  start = limit + Int(headroom)
+  var climber = Climber.new(Settings { min_workers: 1, max_workers: 1000, start, wobble_percent })
+  var stopped_for = 0
+  history = run(edit climber, 4000, (_, workers) => {
+    if is_plateau { plateau(limit, workers) } else { ledge(limit, workers) }
+  })
+
+  // It takes 32 intervals to see what a fall cost, and the next may be on the wave's low side.
+  for advice in history {
+    stopped_for = if advice.workers < limit { stopped_for + 1 } else { 0 }
+    expect stopped_for <= 33
+  }
 }
