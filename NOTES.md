@@ -1,25 +1,26 @@
 # Notes
 
 ## Open questions about the spec
-1. **Should a fall that wrecks throughput be taken back, as a rise is?** Today it isn't, so the package can stop a healthy pool for good. Take one that completes 2,000 jobs with 24 workers or more and deadlocks with fewer, with bounds of 1 and 256 and a start of 256. Report 7,168 lowers the center from 26 to 21, and it stays there. Going back would be a rise with a confidence of 0, which the spec forbids, so it needs an exception to rule 4. The alternative is falls so short that the new wave overlaps the old, which slows every descent.
-2. **Must background load be told from a response in a pool that's slow to apply its advice?** Today it isn't always, which falls short of rule 4's intent. The intervals that are left out stretch the wave, so that turning it over no longer reverses it against the background. Take a pool that needs three intervals for each change, and whose throughput ignores its workers but swells by 30% every ten. In 2,500 intervals the center goes from 50 to 280 or to 3, depending on the phase. A quiet, steady drift raises it too, if only adding workers is slow. Turning the wave over at irregular times should cure it, but would change when every move comes.
-3. **Must it cope with throughput that's more than one interval late?** Today it doesn't, and README.md asks for longer intervals. With a delay of 1.5 intervals and a peak at 40, the center goes from 30 to 1, or from 100 to its maximum. The alternative is a setting for how many intervals to wait after each change.
+1. **Must background load be told from a response in a pool that's slow to apply its advice?** Today it isn't always, which falls short of rule 4's intent. The intervals that are left out stretch the wave, so that turning it over no longer reverses it against the background. Take a pool that needs three intervals for each change, and whose throughput ignores its workers but swells by 30% every ten. In 2,500 intervals the center goes from 50 to 280 or to 3, depending on the phase. A quiet, steady drift raises it too, if only adding workers is slow. Turning the wave over at irregular times should cure it, but would change when every move comes.
+2. **Must it cope with throughput that's more than one interval late?** Today it doesn't, and README.md asks for longer intervals. With a delay of 1.5 intervals and a peak at 40, the center goes from 30 to 1, or from 100 to its maximum. The alternative is a setting for how many intervals to wait after each change.
 
 ## Rules that must always hold
 1. I'm never told to run fewer workers than my minimum, or more than my maximum.
 2. An interval with no backlog never gets me more workers, then or later.
 3. An interval in which I didn't run the recommended count changes nothing, even if it was also idle.
-4. The center never rises while the response is lost in noise, which is when the confidence is one half or less.
+4. The center never rises while the response is lost in noise, which is when the confidence is one half or less. It doesn't even do so to take a fall back.
 5. When the response is clear, the center goes to the count with the most throughput, and follows it when the workload changes.
 6. A rise that costs more than half of my throughput is taken back after 32 counted intervals, whatever else they showed. Rules 1 to 3 hold meanwhile.
+7. After a fall that costs more than half of my throughput, the count that worked is tried again, and I get it back as soon as it's clearly better. Rules 1 to 4 hold throughout the doubt.
 
 ## Other rules that a user would notice
-- Except to take a rise back, the center moves only after three like findings in a row, so a first move or a turn takes at least 96 intervals. Along a slope it can then move every 32.
+- Except to take a move back, the center moves only after three like findings in a row, so a first move or a turn takes at least 96 intervals. Along a slope it can then move every 32.
 - A measurement that's lost in noise isn't a finding, and doesn't break the row unless it leans the opposite way to `more_is_better` or `fewer_is_better`. The row then starts over.
 - `no_gain` needs throughput that doesn't follow the wave's rhythm, even late. So a pool whose response is one interval late keeps its workers, and so does one with a clear background load in that rhythm.
-- One move is at least one worker, and at most half of the center. A center of 1 can rise to 2.
-- Taking a rise back counts as a turn, so each new try goes at most half as far as the rise really went, down to half a wobble or one worker.
-- With `rise_undone`, the confidence is still that of the latest measurement, which has no say in it.
+- One move is at least one worker, and at most half of the center. A center of 1 can rise to 2, and `fall_undone` can double the center.
+- Taking a rise or a fall back counts as a turn, so each new try goes at most half as far as that move really went, down to half a wobble or one worker.
+- With `rise_undone` or `fall_in_doubt`, the confidence is still that of the latest measurement, which has no say in it.
+- The wave turns over after `fall_undone`, as after any finding, and not after `rise_undone` or `fall_in_doubt`.
 - The wave goes on while the response is lost in noise, so the count still wobbles above the center. A bound cuts the wave short on that side.
 - An idle pool isn't shrunk. Its advice stays as it was, and what was measured before still counts when the backlog returns.
 - Advice that's never applied is repeated forever, so `max_workers` must be a count that the pool can reach.

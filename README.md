@@ -55,6 +55,8 @@ fn main() {
 | `fewer_is_better` | Fell. |
 | `no_gain` | Fell, since long, quiet measurements showed that more workers add nothing. |
 | `rise_undone` | Went back to where it stood before the last rise, which cost more than half of the throughput. |
+| `fall_in_doubt` | Stayed, after a fall that cost more than half of the throughput. The wave now reaches the old count. |
+| `fall_undone` | Went back to where it stood before that fall, since the old count was clearly better. |
 | `measuring` | Stayed. A measurement is made every 32 intervals, from up to the last 512. |
 | `confirming` | Stayed, while a finding is checked with the wave turned upside down. |
 | `lost_in_noise` | Stayed. This is also the usual answer at the peak, where there's no slope to hear. |
@@ -70,17 +72,29 @@ The reports can't tell a limit, such as a deadlock above 20 workers, from an out
 
 **This doesn't rescue a pool that starts beyond such a limit, or that collapses with no rise just before.** If you know of a limit, keep `max_workers` within it.
 
-**A fall is never taken back.** If your pool deadlocks with too few workers, a fall can stop it for good, so keep `min_workers` at a count that's safe.
+## A fall that wrecks throughput
+After each `fewer_is_better` or `no_gain`, throughput is compared in the same way. But the center never rises while the response is lost in noise, so the old count has to show that it's better:
+- If throughput fell to less than half, the 32nd report gives `fall_in_doubt`, whatever else those intervals showed. The center stays, and all findings and measurements are forgotten.
+- From that report on, the wave's high side is the count where the center stood before the fall, if that's higher than usual.
+- The first finding ends the doubt, and the usual wave returns. A measurement that's lost in noise doesn't end it, so a doubt lasts as long as the pool completes nothing.
+- If that finding is that more is better, the center goes straight back, however far that is, with `fall_undone`. This needs no confirming. The next fall needs three new findings, and is shortened as a retried rise is.
+- Any other finding leaves the center where it is, and is the first of a new row.
+
+Going back, by `fall_undone` or `rise_undone`, is never itself doubted or taken back.
+
+The center is back 64 counted intervals after the fall at the soonest, and the limit is tried again and again, at a cost each time. One finding decides, so background load in the wave's rhythm can end a doubt wrongly, in either direction.
+
+**This doesn't rescue a pool that starts below such a limit, that collapses with no fall just before, or that stays stuck when it gets its workers back.** The old count is run for just two counted intervals at a time, so the pool has to recover at once. If you know of a limit, keep `min_workers` at a count that's safe.
 
 ## How sure it is
 **Proved,** for every history of reports:
-- The recommended count is within your bounds. It's one wobble above or below the center, as the wave says, unless a bound or half of the center comes first.
+- The recommended count is within your bounds. It's one wobble above or below the center, as the wave says, unless a bound or half of the center comes first. In a doubt, the high side is at least the old center.
 - An interval with no backlog, or in which the advice wasn't applied, changes nothing. So it can't raise the count, then or later.
 - The confidence is from 0 to 1. The center rises only with a confidence above one half, and so never with `lost_in_noise`. The reason always says which way it moved.
-- Except to take a rise back, the center moves exactly when a measurement gives the third like finding in a row and no bound is in the way. A clear measurement is always a finding, unless a rise is taken back. After each finding the wave turns over, and measuring starts afresh.
-- So the center stays put for the first 95 counted intervals. For 95 after a fall it doesn't rise, and for 95 after a rise it falls only to take one back.
-- One move is at most half of the center, except that a center of 1 can rise to 2.
-- In any 64 counted intervals in a row, the last gets `rise_undone` exactly when the 32nd raised the center and throughput then fell to less than half. The center is then back where it stood before that rise. All findings and measurements are forgotten, and it stays there for the next 95 counted intervals.
+- Except to take a move back, the center moves exactly when a measurement gives the third like finding in a row and no bound is in the way. A clear measurement is always a finding, unless it ends a move that cost more than half of the throughput. After each finding the wave turns over, and measuring starts afresh.
+- So the center stays put for the first 95 counted intervals. For 95 after a move it goes the other way only to take one back, and for 95 after going back it doesn't move.
+- One move is at most half of the center, except that a center of 1 can rise to 2, and `fall_undone` goes all the way back.
+- In any 64 counted intervals in a row, the last gets `rise_undone` exactly when the 32nd got `more_is_better` and throughput then fell to less than half. The center is then back where it stood before that rise. All findings and measurements are forgotten.
 - `Climber.new` refuses just the settings that are out of range, and no call panics.
 
 **The proofs stop at the measurement.** They say what's done with a finding and its confidence, and not that either is right about your pool.

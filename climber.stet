@@ -2,7 +2,8 @@
 //
 // Run `workers()` workers for an interval, `report` how it went, and repeat. The advice
 // wobbles around a center in a small square wave, and the center moves when throughput follows
-// that wave clearly. A rise that costs more than half of the throughput is taken back.
+// that wave clearly. A rise that costs more than half of the throughput is taken back. A fall that
+// does is doubted, and taken back once the old count is clearly better.
 
 pub module
 
@@ -59,6 +60,8 @@ pub table Reason  | explanation: Str {
   fewer_is_better | "throughput fell as the wave rose, so the center fell"
   no_gain         | "a long, quiet measurement showed no gain from more workers, so the center fell"
   rise_undone     | "throughput fell to less than half after a rise, so the center went back"
+  fall_in_doubt   | "throughput fell to less than half after a fall, so the old count is tried again"
+  fall_undone     | "the count from before a fall was clearly better, so the center went back"
   lost_in_noise   | "no response stood out from the noise, so the center stayed"
   at_maximum      | "more workers would be better, but the center is at max_workers"
   at_minimum      | "fewer workers would do at least as well, but the center is at min_workers"
@@ -78,8 +81,8 @@ pub data Advice {
   reason: Reason,
 }
 
-// A rise that is judged when the round after it ends.
-internal data Rise {
+// A rise or a fall, which is judged when the round after it ends.
+internal data Move {
   from: Int,      // Where the center stood.
   before: Tally,  // The round that led up to it.
 }
@@ -95,14 +98,20 @@ pub type Climber {
   confidence: F64 = 0.0,
   internal readonly streak: Streak = Streak.new(),
   internal readonly round: Tally = Tally.new(),
-  internal readonly rise: Rise? = none,
+  internal readonly move: Move? = none,
+  // While a fall is in doubt, where the center stood before it.
+  internal readonly doubt: Int? = none,
 }
   claim 1 <= @min_workers <= @center <= @max_workers
   claim 1 <= @wobble_percent <= 100
   claim 0.0 <= @confidence <= 1.0
   claim @round.intervals == @record.beats_in_round
-  claim if @rise is some(rise) {
-    @min_workers <= rise.from < @center <= rise.from + max(1, rise.from / 2)
+  claim if @move is some(move) {
+    @min_workers <= move.from <= @max_workers
+      and 1 <= (@center - move.from).abs() <= max(1, move.from / 2)
+  }
+  claim if @doubt is some(from) {
+    @center < from <= @max_workers and @move is none and @streak.findings.is_empty()
   }
 
 pub fn Climber.new(settings: Settings) -> Climber fails BadSettings {
@@ -136,11 +145,11 @@ pub fn Climber.workers(self) -> Int {
   claim @min_workers <= result <= @max_workers
 
   // It's one wobble from the center on the wave's side, unless a bound or half of the center comes
-  // first.
+  // first. In a doubt, the high side reaches at least the old center.
   spec wobble = max(1, @center * @wobble_percent / 100)
 
   claim if @wave.side() is :high {
-    result == min(@center + wobble, @max_workers)
+    result == max(min(@center + wobble, @max_workers), @doubt else @center)
   } else {
     result == max(max(@center - wobble, (@center + 1) / 2), @min_workers)
   }
@@ -167,7 +176,7 @@ pub fn Climber.report(edit self, interval: Interval) -> Advice {
 
   // The center rises only on a clear response, and the reason says which way it went.
   claim if @center > old @center { result.confidence > 0.5 }
-  claim (@center > old @center) == (result.reason is :more_is_better)
+  claim (@center > old @center) == (result.reason is :more_is_better | :fall_undone)
   claim (@center < old @center) == (result.reason is :fewer_is_better | :no_gain | :rise_undone)
 
   // A finding comes only at the end of a round. It's added to the earlier ones, and the next is
@@ -183,13 +192,16 @@ pub fn Climber.report(edit self, interval: Interval) -> Advice {
       and @wave.is_upright != old @wave.is_upright
   }
 
-  // Nothing else adds one. An undone rise forgets them all, and what was measured since.
+  // Nothing else adds one. Going back, or beginning to doubt, forgets them all, and what was
+  // measured since.
+  spec forgets = result.reason is :rise_undone | :fall_in_doubt | :fall_undone
+
   claim if not is_finding {
     @streak.findings == old @streak.findings
-      or (result.reason is :lost_in_noise | :rise_undone and @streak.findings.is_empty())
+      or ((forgets or result.reason is :lost_in_noise) and @streak.findings.is_empty())
   }
 
-  claim if result.reason is :rise_undone { @streak.findings.is_empty() and @record.is_empty() }
+  claim if forgets { @streak.findings.is_empty() and @record.is_empty() }
 
   // The center follows a finding just when it's the third like one in a row, and there's room.
   spec can_rise = is_finding and old @center < old @max_workers
@@ -200,17 +212,22 @@ pub fn Climber.report(edit self, interval: Interval) -> Advice {
     == (can_fall and @streak.in_a_row(:fewer_is_better) == 3)
   claim (result.reason is :no_gain) == (can_fall and @streak.in_a_row(:flat) == 3)
 
-  // A clear measurement is always a finding, unless it ends a rise that's taken back.
+  // A clear measurement is always a finding, unless the findings are forgotten there and then.
   claim if old @round.intervals == 31 and @round.intervals == 0 and result.confidence > 0.5 {
-    is_finding or result.reason is :rise_undone
+    is_finding or forgets
   }
 
   // One move, even one that takes a rise back, is at most half of the center, or one worker.
-  claim (@center - old @center).abs() <= max(1, old @center / 2)
+  // Taking a fall back goes to where the center stood, however far that is.
+  claim if result.reason is :fall_undone {
+    old @doubt is some(stood) and @center == stood
+  } else {
+    (@center - old @center).abs() <= max(1, old @center / 2)
+  }
 
   // The confidence is a score from 0 to 1, and never NaN. The reason agrees with it.
   claim 0.0 <= result.confidence <= 1.0 and result.confidence == @confidence
-  claim if result.reason is :more_is_better | :fewer_is_better | :at_maximum {
+  claim if result.reason is :more_is_better | :fewer_is_better | :at_maximum | :fall_undone {
     result.confidence > 0.5
   }
 
@@ -237,29 +254,44 @@ pub fn Climber.report(edit self, interval: Interval) -> Advice {
   @confidence = reading.confidence
 
   // Past a cliff both sides of the wave are equally bad, so no reading would lead back from there.
-  if @rise.take() is some(rise) and round.is_under_half_of(rise.before) {
-    @undo(rise)
-    return @advice(:rise_undone)
+  if @move.take() is some(move) and round.is_under_half_of(move.before) {
+    if move.from < @center {
+      @go_back(move.from)
+      return @advice(:rise_undone)
+    }
+
+    // Going back would be a rise, so the old count first has to show that it's better.
+    @forget()
+    @doubt = move.from
+    return @advice(:fall_in_doubt)
   }
 
   from = @center
   reason = @follow(reading)
-  if @center > from { @rise = Rise { from, before: round } }
+  if @center != from and reason != :fall_undone { @move = Move { from, before: round } }
   @advice(reason)
 }
 
-// Puts the center back, and forgets the findings, so that the next rise needs three new ones.
-fn Climber.undo(edit self, rise: Rise) {
-  require @rise is none, @round.intervals == 0, @min_workers <= rise.from < @center
+// Puts the center back where it stood before the last move.
+fn Climber.go_back(edit self, to: Int) {
+  require @move is none, @doubt is none, @round.intervals == 0
+  require @min_workers <= to <= @max_workers, to != @center
 
-  @stride.turn_back(@center - rise.from)
-  @center = rise.from
+  @stride.turn_back(if to > @center { :up } else { :down }, (to - @center).abs())
+  @center = to
+  @forget()
+}
+
+// Forgets what was found and measured, so that the next row of findings starts from nothing.
+fn Climber.forget(edit self) {
+  require @round.intervals == 0
+
   @record = Record.new()
   @streak = Streak.new()
 }
 
 fn Climber.follow(edit self, reading: Reading) -> Reason {
-  require @rise is none, @round.intervals == 0
+  require @move is none, @round.intervals == 0
 
   direction: Direction = match reading.finding {
     :unclear => {
@@ -272,8 +304,15 @@ fn Climber.follow(edit self, reading: Reading) -> Reason {
     :fewer_is_better | :flat => :down
   }
 
-  is_confirmed = @streak.add(reading.finding)
   @wave.turn_over()
+
+  // Any finding ends a doubt.
+  if @doubt.take() is some(from) and direction == :up {
+    @go_back(from)
+    return :fall_undone
+  }
+
+  is_confirmed = @streak.add(reading.finding)
   @record = Record.new()
 
   if not is_confirmed { return :confirming }
@@ -295,7 +334,7 @@ fn Climber.wobble(self) -> Int { max(1, Int(i128(@center) * @wobble_percent / 10
 
 fn Climber.workers_on(self, side: Side) -> Int {
   match side {
-    :high => @toward(:up, @wobble())
+    :high => max(@toward(:up, @wobble()), @doubt else @center)
     // A side with almost no workers would lose to the other, however far past the peak that was.
     :low => @toward(:down, min(@wobble(), max(1, @center / 2)))
   }

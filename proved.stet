@@ -35,8 +35,9 @@ pub fn is_ever_confident(edit climber: Climber, intervals: [Interval]) -> Bool {
   was_confident
 }
 
-// Take any 64 counted intervals in a row. The last gets `rise_undone` just if the 32nd raised the
-// center and throughput then fell to less than half, and the center is then back where it stood.
+// Take any 64 counted intervals in a row. The last gets `rise_undone` just if the 32nd got
+// `more_is_better` and throughput then fell to less than half. The center is then back where it
+// stood.
 pub fn undoes_costly_rises(
   edit climber: Climber,
   before: [Interval],
@@ -50,14 +51,17 @@ pub fn undoes_costly_rises(
 
   count_all(edit climber, before[..31])
   from = climber.center
-  has_risen = count(edit climber, before[31]).center > from
+  has_risen = count(edit climber, before[31]).reason is :more_is_better
   prove before == before[..31] + [before[31]] and after == after[..31] + [after[31]]
 
   // If a round ended there, it left a rise to be judged just if the center rose.
-  prove if climber.round.intervals == 0 { has_risen == (climber.rise is not none) }
+  prove if climber.round.intervals == 0 {
+    has_risen == (climber.move is some(move) and move.from < climber.center)
+  }
+
   prove if has_risen {
     climber.round.intervals == 0
-      and climber.rise is some(rise)
+      and climber.move is some(rise)
       and rise.from == from
       and rise.before.work == work(before)
       and rise.before.micros == micros(before)
@@ -66,6 +70,10 @@ pub fn undoes_costly_rises(
   count_all(edit climber, after[..31])
 
   // The last interval completes the round that it's compared with.
+  prove if climber.round.intervals == 31 {
+    has_risen == (climber.move is some(move) and move.from < climber.center)
+  }
+
   prove if has_risen {
     climber.round.intervals == 31
       and climber.round.work + after[31].completed == work(after)
@@ -92,7 +100,7 @@ pub fn first_move_waits(settings: Settings, intervals: [Interval]) -> Bool {
   var climber = Climber.new(settings) catch _ { return true }
   start = climber.center
   for at, interval in intervals {
-    invariant climber.center == start and climber.rise is none
+    invariant climber.center == start and climber.move is none and climber.doubt is none
     invariant is_waiting(climber, at, to_rise: true, to_fall: true)
 
     if count(edit climber, interval).center != start { return false }
@@ -101,23 +109,31 @@ pub fn first_move_waits(settings: Settings, intervals: [Interval]) -> Bool {
   true
 }
 
-// The center doesn't swing. For 95 counted intervals after a fall it doesn't rise, and after a rise
-// it only falls to take one back. After a rise was taken back, it doesn't move at all.
+// The center doesn't swing. For 95 counted intervals after a move, it only goes the other way to
+// take one back. After a move was taken back, it doesn't move at all.
 pub fn turn_waits(edit climber: Climber, first: Interval, later: [Interval]) -> Bool {
   require later.size < 96
 
   claim result
 
   from = climber.center
-  is_undone = climber.report(first).reason is :rise_undone
+  is_undone = climber.report(first).reason is :rise_undone | :fall_undone
   to = climber.center
   for at, interval in later {
-    invariant if is_undone { climber.center == to and climber.rise is none }
-    invariant is_waiting(climber, at, to_rise: to < from, to_fall: to > from or is_undone)
+    invariant if is_undone {
+      climber.center == to and climber.move is none and climber.doubt is none
+    }
+
+    invariant is_waiting(
+      climber,
+      at,
+      to_rise: to < from or is_undone,
+      to_fall: to > from or is_undone,
+    )
 
     center = climber.center
     advice = count(edit climber, interval)
-    if to < from and advice.center > center { return false }
+    if to < from and advice.center > center and advice.reason is not :fall_undone { return false }
     if to > from and advice.center < center and advice.reason is not :rise_undone { return false }
     if is_undone and advice.center != center { return false }
   }
@@ -143,7 +159,8 @@ spec fn micros(intervals: [Interval]) -> Int { intervals.sum(interval => interva
 fn count(edit climber: Climber, interval: Interval) -> Advice {
   claim if old climber.min_workers < old climber.max_workers {
     if old climber.round.intervals == 31
-        and old climber.rise is some(rise)
+        and old climber.move is some(rise)
+        and rise.from < old climber.center
         and 2 * (old climber.round.work + interval.completed) * rise.before.micros
           < rise.before.work * (old climber.round.micros + interval.length.micros()) {
       result.reason is :rise_undone and result.center == rise.from
@@ -178,6 +195,7 @@ spec fn has_counted(now: Climber, earlier: Climber, intervals: [Interval]) -> Bo
     and if earlier.round.intervals == 0 {
       now.round.work == work(intervals)
         and now.round.micros == micros(intervals)
-        and identical(now.rise, earlier.rise)
+        and now.center == earlier.center
+        and identical(now.move, earlier.move)
     }
 }

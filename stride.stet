@@ -12,12 +12,12 @@ pub type Stride {
 
 pub fn Stride.new() -> Stride { Stride {} }
 
-// Notes that a rise was taken back. That's a turn, so another try goes half as far as the center
-// really went, which is less than the last stride if a bound cut that short.
-pub fn Stride.turn_back(edit self, distance: Int) {
+// Notes that the center went back, in this direction. That's a turn, so another try goes half as
+// far as the center really went, which is less than the last stride if a bound cut that short.
+pub fn Stride.turn_back(edit self, direction: Direction, distance: Int) {
   require distance >= 1
 
-  self = Stride { size: distance, direction: :down, has_just_turned: true }
+  self = Stride { size: distance, direction, has_just_turned: true }
 }
 
 // Returns how many workers to move by. That's at least half a wobble, so that a large pool doesn't

@@ -24,7 +24,7 @@ test "each try after an undone rise is half as long, down to half a wobble" {
   }
 
   tries = List.filled_by(4, _ => {
-    stride.turn_back(distance)
+    stride.turn_back(:down, distance)
     distance = stride.next(:up, center: 1000, wobble: 100, steepness: 1.0)
     distance
   })
@@ -35,7 +35,7 @@ test "each try after an undone rise is half as long, down to half a wobble" {
 test "a fall straight after an undone rise doesn't grow" {
   var stride = Stride.new()
   expect stride.next(:up, center: 1000, wobble: 100, steepness: 1.0) == 100
-  stride.turn_back(100)
+  stride.turn_back(:down, 100)
   expect stride.next(:down, center: 1000, wobble: 100, steepness: 1.0) == 100
 }
 

@@ -1,5 +1,5 @@
 // Pools whose throughput collapses after a fall.
-import climber { Climber, Settings }
+import climber { Advice, Climber, Interval, Settings }
 import random
 import ./pools { Wobble, run }
 
@@ -21,10 +21,25 @@ test "a fall that deadlocks the pool doesn't stop it for good" {
   var climber = up_to_256(start: 256)
   history = run(edit climber, 20_000, (_, workers) => plateau(24, workers))
   expect history[7166].center == 26 and history[7167].center == 21
+  expect history[7199].center == 21 and history[7199].reason == :fall_in_doubt
+  expect history[7199..7231].all(advice => advice.workers is 19 | 26)
+  expect history[7231].center == 26 and history[7231].reason == :fall_undone
+  expect history[7231].confidence > 0.5 and history[7231..7327].all(advice => advice.center == 26)
+  expect history[7327..].first_where(advice => advice.center != 26)?.center is some(24 | 25)
 
   // Each advice is run in the interval after it.
   ran = history[7167..19_999]
   expect ran.sum(advice => plateau(24, advice.workers)) >= 1800.0 * F64(ran.size)
+}
+
+test "idle and unapplied intervals change nothing before, in or after a doubt" {
+  var plain = up_to_256(start: 256), interrupted = up_to_256(start: 256)
+  for expected in run(edit plain, 20_000, (_, workers) => plateau(24, workers)) {
+    workers = interrupted.workers()
+    _ = interrupted.report(Interval { completed: 0, backlog: 0, workers })
+    _ = interrupted.report(Interval { completed: 0, backlog: 100, workers: workers + 1 })
+    expect run(edit interrupted, 1, (_, ran) => plateau(24, ran)) == [expected]
+  }
 }
 
 test "a pool that does better down to a limit keeps half of its best throughput" {
@@ -38,6 +53,70 @@ test "a pool that does better down to a limit keeps half of its best throughput"
   })
 
   expect total / 1000.0 >= ledge(limit, limit) / 2.0
+}
+
+// It has just fallen from 50 to 45, after averaging 5,000 jobs an interval.
+fn just_fallen() -> Climber {
+  var climber = up_to_256(start: 50)
+  history = run(edit climber, 96, (_, workers) => 10_000.0 - 100.0 * F64(workers))
+  expect history[94].center == 50 and history[95].center == 45
+  climber
+}
+
+fn counts(history: [Advice]) -> List<Int> {
+  Set.of(history.map(advice => advice.workers)).keys().sorted()
+}
+
+test "just under half is doubted, and exactly half isn't" {
+  var under = just_fallen(), half = just_fallen()
+  doubted = run(edit under, 36, (_, _) => 2499.0)[31..]
+  expect doubted[0].center == 45 and doubted[0].reason == :fall_in_doubt
+  expect counts(doubted) == [41, 50]
+
+  kept = run(edit half, 36, (_, _) => 2500.0)[31..]
+  expect kept[0].center == 45 and kept[0].reason == :lost_in_noise
+  expect counts(kept) == [41, 49]
+}
+
+test "a doubt lasts while the response is lost in noise, and the center doesn't rise" {
+  var climber = just_fallen()
+  history = run(edit climber, 5000 - 96, (_, _) => 0.0)
+  expect history[31].reason == :fall_in_doubt
+  expect history.all(advice => advice.center == 45) and counts(history.last_items(4)) == [41, 50]
+}
+
+test "a finding for fewer workers ends a doubt, and is the first of a new row" {
+  var climber = just_fallen()
+  history = run(edit climber, 128, (_, workers) => 6000.0 - 100.0 * F64(workers))
+  expect history.chunks(32).map(round => round[31].reason)
+    == [:fall_in_doubt, :confirming, :confirming, :fewer_is_better]
+  expect history[..127].all(advice => advice.center == 45) and counts(history[63..127]) == [41, 49]
+}
+
+test "a flat finding ends a doubt too" {
+  var climber = just_fallen()
+  history = run(edit climber, 32 + 512 + 4, (_, _) => 1000.0)
+  expect counts(history[539..543]) == [41, 50] and history[543].reason == :confirming
+  expect counts(history[543..]) == [41, 49]
+}
+
+test "going back from a fall isn't taken back, even if the pool then stops" {
+  var climber = just_fallen()
+  advice = run(edit climber, 64, (_, workers) => if workers >= 50 { 5000.0 } else { 0.0 })[63]
+  expect advice.center == 50 and advice.reason == :fall_undone
+  expect run(edit climber, 5000 - 160, (_, _) => 0.0).all(later => later.center == 50)
+}
+
+test "the longest fall is taken back at once, and each retry goes half as far" {
+  var climber = up_to_256(start: 256)
+  history = run(edit climber, 192, (_, workers) => ledge(1, workers))
+  expect history[190].center == 91 and history[191].center == 46
+
+  for stride in [22, 11, 5, 4, 4] {
+    expect run(edit climber, 32, (_, _) => 0.0)[31].reason == :fall_in_doubt
+    expect run(edit climber, 32, (_, workers) => ledge(91, workers))[31].center == 91
+    expect run(edit climber, 96, (_, workers) => ledge(1, workers))[95].center == 91 - stride
+  }
 }
 
 type Limit = Int where 2 <= it <= 200

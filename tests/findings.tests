@@ -66,6 +66,7 @@ type Finding = more | fewer | no_gain
 data Model {
   findings: List<Finding> = [],  // Since the row last started over.
   leans: List<Int> = [],         // Of each unclear round since the last finding.
+  is_in_doubt: Bool = false,
 }
 
 fn Model.reason_for(edit self, round: Round, center: Int) -> Reason {
@@ -89,6 +90,7 @@ fn Model.reason_for(edit self, round: Round, center: Int) -> Reason {
   }
 
   @leans.clear()
+  if replace(edit @is_in_doubt, false) and finding == :more { return :fall_undone }
   @findings.push(finding)
   if @findings.last_items(3) != [finding, finding, finding] { return :confirming }
   match finding {
@@ -104,7 +106,8 @@ type Times = Int where 1 <= it <= 48
 type Stretches = List<Stretch> where it.size <= 10
 
 fn expect_as_modeled(stretches: [Stretch]) {
-  var climber = in_the_middle(), model = Model {}, has_risen_at_full_speed = false
+  var climber = in_the_middle(), model = Model {}
+  var has_risen_at_full_speed = false, has_fallen_at_full_speed = false
   for Stretch { round, times, is_slow } in stretches {
     for _ in 0..times {
       center = climber.center
@@ -113,6 +116,9 @@ fn expect_as_modeled(stretches: [Stretch]) {
       if has_risen_at_full_speed and is_slow {
         expect advice.reason == :rise_undone
         model = Model {}
+      } else if has_fallen_at_full_speed and is_slow {
+        expect advice.reason == :fall_in_doubt
+        model = Model { is_in_doubt: true }
       } else {
         expect advice.reason == model.reason_for(round, center)
       }
@@ -121,8 +127,9 @@ fn expect_as_modeled(stretches: [Stretch]) {
 
       // The wave turns over after each finding, and at no other time.
       expect (is_high(advice.workers, advice.center) == began_high)
-        == (advice.reason is :lost_in_noise | :rise_undone)
-      has_risen_at_full_speed = advice.center > center and not is_slow
+        == (advice.reason is :lost_in_noise | :rise_undone | :fall_in_doubt)
+      has_risen_at_full_speed = advice.reason is :more_is_better and not is_slow
+      has_fallen_at_full_speed = advice.reason is :fewer_is_better | :no_gain and not is_slow
     }
   }
 }
@@ -133,6 +140,15 @@ test "any stretches of rounds get the reasons that a plain model gives" (stretch
 
 test "any five rounds get the reasons that the model gives" {
   expect_as_modeled(List.filled_by(5, _ => Stretch { round: each(Round.all), times: 1 }))
+}
+
+test "any four rounds after a doubted fall get the reasons that the model gives" {
+  doubted = [
+    Stretch { round: :clear_down, times: 3 },
+    Stretch { round: each(Round.all), times: 1, is_slow: true },
+  ]
+
+  expect_as_modeled(doubted + List.filled_by(4, _ => Stretch { round: each(Round.all), times: 1 }))
 }
 
 test "a long plateau, after anything, goes as the model says down to the minimum" {

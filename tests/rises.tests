@@ -67,6 +67,7 @@ fn ends_costly_rise(history: [Entry], at: Int) -> Bool {
   before = history[at - 63..at - 31]
   after = history[at - 31..at + 1]
   before[31].advice.center > before[31].center
+    and before[31].advice.reason != :fall_undone
     and 2 * work(after) * time(before) < work(before) * time(after)
 }
 
