@@ -95,6 +95,8 @@ The center is back 64 counted intervals after the fall at the soonest, and the l
 - So the center stays put for the first 95 counted intervals. For 95 after a move it goes the other way only to take one back, and for 95 after going back it doesn't move.
 - One move is at most half of the center, except that a center of 1 can rise to 2, and `fall_undone` goes all the way back.
 - In any 64 counted intervals in a row, the last gets `rise_undone` exactly when the 32nd got `more_is_better` and throughput then fell to less than half. The center is then back where it stood before that rise. All findings and measurements are forgotten.
+- Likewise, the last gets `fall_in_doubt` exactly when the 32nd got `fewer_is_better` or `no_gain` and throughput then fell to less than half. The center stays, and all findings and measurements are forgotten.
+- The doubt lasts exactly until the next finding, and meanwhile at least one in every four counted intervals runs the old count or more. That finding gives `fall_undone` exactly when it's for more workers, and the center is then back where it stood. Any other is the first of a new row.
 - `Climber.new` refuses just the settings that are out of range, and no call panics.
 
 **The proofs stop at the measurement.** They say what's done with a finding and its confidence, and not that either is right about your pool.
@@ -104,6 +106,6 @@ The center is back 64 counted intervals after the fall at the soonest, and the l
 - That the center finds and follows the peak, on simulated pools with random noise, drift, stalls, deadlocks, queues and background load in many rhythms. The pools with background load apply their advice at once.
 - That a response with a fixed delay isn't taken for `no_gain`.
 - Which unclear measurements break a row of findings, and when the reason is `confirming`, `at_maximum` or `at_minimum`. These are compared with a plain model.
-- The wave's rhythm, and the length of each move within its limit, such as that a retried rise is shorter.
+- The wave's rhythm, and the length of each move within its limit, such as that a retried rise or fall is shorter.
 
 **Checked at run time,** as you build an `Interval`: a `completed` or `backlog` that's negative or above 2^56, or a `length` that isn't positive, is a panic.

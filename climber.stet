@@ -217,6 +217,26 @@ pub fn Climber.report(edit self, interval: Interval) -> Advice {
     is_finding or forgets
   }
 
+  // A doubt begins with `fall_in_doubt`, and lasts until the next finding. If that one isn't
+  // for more workers, it's the first of a new row.
+  spec was_in_doubt = old @doubt is not none
+
+  claim if result.reason is :fall_in_doubt {
+    not was_in_doubt and old @move is some(fall) and @doubt == some(fall.from)
+  } else if is_finding or result.reason is :fall_undone {
+    @doubt is none
+  } else {
+    @doubt == old @doubt
+  }
+
+  claim if was_in_doubt and is_finding {
+    result.reason is :confirming
+      and @streak.findings.size == 1
+      and @streak.finding != :more_is_better
+  }
+
+  claim if result.reason is :fall_undone { @wave.is_upright != old @wave.is_upright }
+
   // One move, even one that takes a rise back, is at most half of the center, or one worker.
   // Taking a fall back goes to where the center stood, however far that is.
   claim if result.reason is :fall_undone {
@@ -292,6 +312,8 @@ fn Climber.forget(edit self) {
 
 fn Climber.follow(edit self, reading: Reading) -> Reason {
   require @move is none, @round.intervals == 0
+
+  claim (result is :fall_undone) == (old @doubt is not none and reading.finding is :more_is_better)
 
   direction: Direction = match reading.finding {
     :unclear => {

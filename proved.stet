@@ -35,10 +35,10 @@ pub fn is_ever_confident(edit climber: Climber, intervals: [Interval]) -> Bool {
   was_confident
 }
 
-// Take any 64 counted intervals in a row. The last gets `rise_undone` just if the 32nd got
-// `more_is_better` and throughput then fell to less than half. The center is then back where it
-// stood.
-pub fn undoes_costly_rises(
+// Take any 64 counted intervals in a row. Say that the 32nd followed a row of findings with a move,
+// and throughput then fell to less than half. Just then, the last takes a rise back, or begins to
+// doubt a fall.
+pub fn judges_costly_moves(
   edit climber: Climber,
   before: [Interval],
   after: [Interval],
@@ -51,30 +51,25 @@ pub fn undoes_costly_rises(
 
   count_all(edit climber, before[..31])
   from = climber.center
-  has_risen = count(edit climber, before[31]).reason is :more_is_better
+  reason = count(edit climber, before[31]).reason
+  has_moved = reason is :more_is_better | :fewer_is_better | :no_gain
+  to = climber.center
   prove before == before[..31] + [before[31]] and after == after[..31] + [after[31]]
 
-  // If a round ended there, it left a rise to be judged just if the center rose.
-  prove if climber.round.intervals == 0 {
-    has_risen == (climber.move is some(move) and move.from < climber.center)
-  }
-
-  prove if has_risen {
+  // If a round ended there, it left a move to be judged just if it made one.
+  prove if climber.round.intervals == 0 { has_moved == (climber.move is not none) }
+  prove if has_moved {
     climber.round.intervals == 0
-      and climber.move is some(rise)
-      and rise.from == from
-      and rise.before.work == work(before)
-      and rise.before.micros == micros(before)
+      and climber.move is some(move)
+      and move.from == from
+      and move.before.work == work(before)
+      and move.before.micros == micros(before)
   }
 
   count_all(edit climber, after[..31])
 
   // The last interval completes the round that it's compared with.
-  prove if climber.round.intervals == 31 {
-    has_risen == (climber.move is some(move) and move.from < climber.center)
-  }
-
-  prove if has_risen {
+  prove if has_moved {
     climber.round.intervals == 31
       and climber.round.work + after[31].completed == work(after)
       and climber.round.micros + after[31].length.micros() == micros(after)
@@ -82,12 +77,28 @@ pub fn undoes_costly_rises(
 
   last = count(edit climber, after[31])
   proof_only(
-    if has_risen and 2 * work(after) * micros(before) < work(before) * micros(after) {
+    if not has_moved or 2 * work(after) * micros(before) >= work(before) * micros(after) {
+      last.reason is not :rise_undone | :fall_in_doubt
+    } else if reason is :more_is_better {
       last.reason is :rise_undone and last.center == from
     } else {
-      last.reason is not :rise_undone
+      last.reason is :fall_in_doubt and last.center == to and climber.doubt == some(from)
     }
   )
+}
+
+// However long a doubt lasts, the wave reaches the old center in every four counted intervals.
+pub fn retries_old_count(edit climber: Climber, intervals: [Interval; 4]) -> Bool {
+  claim result
+
+  from = climber.doubt else return true
+  for interval in intervals {
+    if climber.workers() >= from { return true }
+    _ = count(edit climber, interval)
+    if climber.doubt is none { return true }
+  }
+
+  false
 }
 
 // The center stays where it started for the first 95 counted intervals.
@@ -159,13 +170,16 @@ spec fn micros(intervals: [Interval]) -> Int { intervals.sum(interval => interva
 fn count(edit climber: Climber, interval: Interval) -> Advice {
   claim if old climber.min_workers < old climber.max_workers {
     if old climber.round.intervals == 31
-        and old climber.move is some(rise)
-        and rise.from < old climber.center
-        and 2 * (old climber.round.work + interval.completed) * rise.before.micros
-          < rise.before.work * (old climber.round.micros + interval.length.micros()) {
-      result.reason is :rise_undone and result.center == rise.from
+        and old climber.move is some(move)
+        and 2 * (old climber.round.work + interval.completed) * move.before.micros
+          < move.before.work * (old climber.round.micros + interval.length.micros()) {
+      if move.from < old climber.center {
+        result.reason is :rise_undone and result.center == move.from
+      } else {
+        result.reason is :fall_in_doubt
+      }
     } else {
-      result.reason is not :rise_undone
+      result.reason is not :rise_undone | :fall_in_doubt
     }
   }
 
