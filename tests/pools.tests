@@ -35,3 +35,31 @@ pub fn run(
 
   history
 }
+
+// For how many intervals a pool goes on running its old count, when it's told to change.
+pub data Delays { to_add: Int = 0, to_drop: Int = 0 }
+
+// Like `run`, for a pool that's slow to change. It reports the count that really ran.
+pub fn run_slowly(
+  edit climber: Climber,
+  intervals: Size,
+  delays: Delays,
+  throughput: fn(Int, Int) -> F64,
+) -> List<Advice> {
+  var history = List<Advice>(), workers = climber.workers(), waited = 0
+  for at in 0..intervals {
+    advised = climber.workers()
+    delay = if advised > workers { delays.to_add } else { delays.to_drop }
+    if advised != workers and waited < delay {
+      waited += 1
+    } else {
+      workers = advised
+      waited = 0
+    }
+
+    completed = throughput(at, workers).round().to_int_clamped(0, 1 << 56)
+    history.push(climber.report(Interval { completed, backlog: 1, workers }))
+  }
+
+  history
+}
