@@ -1,5 +1,7 @@
 // Workloads that drift steadily, in pools that take time to change their count.
-import ./pools { Delays, run_slowly, starting_at }
+import climber { Climber, Interval, Settings }
+import random
+import ./pools { Delays, Wobble, run, run_slowly, starting_at }
 
 test "growing throughput doesn't raise a pool that's slow to add workers" {
   var climber = starting_at(50)
@@ -20,4 +22,94 @@ test "a slow pool climbs a real slope during a drift" {
   delays = Delays { to_add: each(1, 3) }
   _ = run_slowly(edit climber, 1000, delays, (at, workers) => F64((1001 + at) * workers))
   expect climber.center == 1000
+}
+
+type Delay = Int where 0 <= it <= 12
+type Percent = Int where 0 <= it <= 50
+
+// How the time that a change takes shows in the reports.
+type Wait = unapplied_intervals | longer_interval | no_report
+
+// Throughput that ignores the workers. It changes by a fixed amount, or else by a fixed share.
+data Drift { hundredths: i16, compounds: Bool, noise_percent: Percent }
+
+fn Drift.throughput(self, seconds: F64, edit rng: random.Rng) -> F64 {
+  pace = F64(@hundredths) / 100.0
+  level = if @compounds { 1e7 * (pace * seconds / 1e7 * 3.0).exp() } else { 1e8 + pace * seconds }
+
+  // Noise that's about as large as the drift is the likeliest to help it over the threshold.
+  level + pace * F64(@noise_percent) / 5.0 * rng.normal()
+}
+
+test "a steady drift alone is never a clear response, however a change takes its time" (
+  drift: Drift,
+  to_add: Delay,
+  to_drop: Delay,
+  delays_vary: Bool,
+  wait: Wait,
+  idle_percent: Percent,
+  wobble_percent: Wobble,
+  seed: u32,
+) {
+  var climber =
+    Climber.new(Settings { min_workers: 1, max_workers: 1000, start: 50, wobble_percent })
+  var rng = random.new(seed), now = 0, ran = climber.workers()
+  for _ in 0..1600 {
+    workers = climber.workers()
+    longest = if workers > ran { to_add } else if workers < ran { to_drop } else { 0 }
+    delay = if delays_vary { rng.below(longest + 1) } else { longest }
+    if wait == :unapplied_intervals {
+      for _ in 0..delay {
+        _ = climber.report(Interval { completed: 1, backlog: 1, workers: ran })
+      }
+    }
+
+    seconds = if wait == :longer_interval { 1 + delay } else { 1 }
+    now += 1 + delay
+    throughput = drift.throughput(F64(now) - F64(seconds) / 2.0, edit rng)
+    completed = (throughput * F64(seconds)).to_int_clamped(0, 1 << 56)
+    advice = climber.report(Interval { completed, backlog: 1, workers, length: seconds * 1s })
+    expect advice.center <= 50
+
+    // Noise is allowed a stray finding, once in 100,000 measurements.
+    if drift.noise_percent == 0 { expect advice.confidence <= 0.5 }
+
+    ran = workers
+    while rng.below(100) < idle_percent {
+      _ = climber.report(Interval { completed: 1, backlog: 0, workers: climber.workers() })
+      now += 1
+    }
+  }
+}
+
+// Here one finding would be enough.
+test "a steady drift alone doesn't take a fall back" (drift: Drift, to_add: Delay, to_drop: Delay) {
+  var climber = starting_at(50), rng = random.new(1)
+  _ = run(edit climber, 96, (_, workers) => 10_000.0 - 100.0 * F64(workers))
+  expect run(edit climber, 32, (_, _) => 0.0)[31].reason == :fall_in_doubt
+
+  quiet = Drift { ..drift, noise_percent: 0 }
+  history = run_slowly(edit climber, 4000, Delays { to_add, to_drop }, (at, _) => {
+    quiet.throughput(F64(at), edit rng)
+  })
+
+  expect history.all(advice => advice.center <= 45)
+}
+
+test "a slope that's stronger than the drift is climbed, however long a change takes" (
+  pace: i8,
+  to_add: Delay,
+  to_drop: Delay,
+) {
+  // Each side of the wave is at least ten workers from the other.
+  gain = 1 + Int(pace).abs() * (to_add + to_drop + 1) / 5
+  var climber = starting_at(50)
+  _ = run_slowly(
+    edit climber,
+    500 * (2 + to_add + to_drop),
+    Delays { to_add, to_drop },
+    (at, workers) => { F64(10_000_000 + Int(pace) * at + gain * workers) },
+  )
+
+  expect climber.center >= 100
 }
