@@ -1,21 +1,23 @@
 # Notes
 
 ## Open questions about the spec
-1. **Must background load be told from a response in a pool that's slow to apply its advice?** Today it isn't always, which falls short of rule 4's intent. The intervals that are left out stretch the wave, so that turning it over no longer reverses it against the background. Take a pool that needs three intervals for each change, and whose throughput ignores its workers but swells by 30% every ten. In 2,500 intervals the center goes from 50 to 280 or to 3, depending on the phase. A quiet, steady drift raises it too, if only adding workers is slow. Turning the wave over at irregular times should cure it, but would change when every move comes.
+1. **Must background load be told from a response in a pool that's slow to apply its advice?** Today it isn't always, which falls short of rule 4's intent. The intervals that are left out stretch the wave, so that turning it over no longer reverses it against the background. Take a pool that needs three intervals for each change, and whose throughput ignores its workers but swells by 30% every ten. In 2,500 intervals the center goes from 50 to 280 or to 3, depending on the phase. Turning the wave over at irregular times should cure it, but would change when every move comes.
 2. **Must it cope with throughput that's more than one interval late?** Today it doesn't, and README.md asks for longer intervals. With a delay of 1.5 intervals and a peak at 40, the center goes from 30 to 1, or from 100 to its maximum. The alternative is a setting for how many intervals to wait after each change.
+3. **Must a drift be told from a response when the pool also goes idle in the wave's own rhythm?** Today it isn't always, which falls short of rule 4. Take a pool whose throughput ignores its workers and grows by 10 in each interval, which needs two intervals to add workers, and which is idle for one just after the first counted interval at each new count. In 1,024 counted intervals the center goes from 50 to 182. Those intervals are exactly what a prompt pool reports with a real slope and twice the drift, and rules 2 and 3 forbid looking at the others. The alternative is never to climb a slope that's weaker than a cycle's drift, in any pool.
 
 ## Rules that must always hold
 1. I'm never told to run fewer workers than my minimum, or more than my maximum.
 2. An interval with no backlog never gets me more workers, then or later.
 3. An interval in which I didn't run the recommended count changes nothing, even if it was also idle.
-4. The center never rises while the response is lost in noise, which is when the confidence is one half or less. It doesn't even do so to take a fall back.
-5. When the response is clear, the center goes to the count with the most throughput, and follows it when the workload changes.
+4. The center never rises while the response is lost in noise, which is when the confidence is one half or less. It doesn't even do so to take a fall back, and it never rises for a steady drift alone, however long a change of count takes.
+5. When the response is clear, the center goes to the count with the most throughput, and follows it when the workload changes or drifts.
 6. A rise that costs more than half of my throughput is taken back after 32 counted intervals, whatever else they showed. Rules 1 to 3 hold meanwhile.
 7. After a fall that costs more than half of my throughput, the count that worked is tried again, and I get it back as soon as it's clearly better. Rules 1 to 4 hold throughout the doubt.
 
 ## Other rules that a user would notice
 - Except to take a move back, the center moves only after three like findings in a row, so a first move or a turn takes at least 96 intervals. Along a slope it can then move every 32.
 - A measurement that's lost in noise isn't a finding, and doesn't break the row unless it leans the opposite way to `more_is_better` or `fewer_is_better`. The row then starts over.
+- The allowance for a drift works both ways, so a drift alone doesn't give `fewer_is_better` either. A drifting plateau can still be shrunk by `no_gain`.
 - `no_gain` needs throughput that doesn't follow the wave's rhythm, even late. So a pool whose response is one interval late keeps its workers, and so does one with a clear background load in that rhythm.
 - One move is at least one worker, and at most half of the center. A center of 1 can rise to 2, and `fall_undone` can double the center.
 - Taking a rise or a fall back counts as a turn, so each new try goes at most half as far as that move really went, down to half a wobble or one worker.

@@ -44,7 +44,7 @@ fn main() {
 
 **Make an interval several times as long as a job.** Throughput has to respond within the interval in which the count changed. If it lags by a whole interval the response is lost, and the center stays. If it lags by more than one and less than three, the response looks reversed, and the center runs away from the peak with full confidence. If it's spread over four intervals or more, as in a moving average, it can look flat, and the center then sinks to `min_workers`.
 
-**Make it longer than a resize takes, too.** If several intervals are `not_applied` at each change, background load or a steady drift can pass for a response, and move the center far in either direction.
+**Make it longer than a resize takes, too.** If several intervals are `not_applied` at each change, background load can pass for a response, and move the center far in either direction.
 
 ## What it returns
 `Advice` has the `workers` to run next, the `center`, a `confidence` and a `reason`. The confidence is that of the latest measurement, from 0 to 1, and above one half the response is clear. It's a score, and not a probability.
@@ -86,6 +86,13 @@ The center is back 64 counted intervals after the fall at the soonest, and the l
 
 **This doesn't rescue a pool that starts below such a limit, that collapses with no fall just before, or that stays stuck when it gets its workers back.** The old count is run for just two counted intervals at a time, so the pool has to recover at once. If you know of a limit, keep `min_workers` at a count that's safe.
 
+## A workload that drifts
+A steady drift alone doesn't raise the center, however long your pool takes to add or drop workers. The time that a change takes isn't measured, so a response has to beat whatever part of the drift could have come during the changes, as well as the noise.
+
+That part is at most what throughput drifts in one cycle of the wave, unapplied intervals included. It's next to nothing in a prompt pool with no noise. A slope that's weaker may be lost in noise until the drift ends, and a wider wave helps then.
+
+One pattern is known to defeat this: a pool that's slow to change, and that's also idle after every second counted interval, like clockwork. Another interval length gets around it.
+
 ## How sure it is
 **Proved,** for every history of reports:
 - The recommended count is within your bounds. It's one wobble above or below the center, as the wave says, unless a bound or half of the center comes first. In a doubt, the high side is at least the old center.
@@ -104,6 +111,7 @@ The center is back 64 counted intervals after the fall at the soonest, and the l
 **Only tested:**
 - What a measurement finds, and that the confidence tells a response from noise. The margins are checked against Student's t. Chance can still imitate a response, though 60 million intervals of pure noise raised the center not once.
 - That the center finds and follows the peak, on simulated pools with random noise, drift, stalls, deadlocks, queues and background load in many rhythms. The pools with background load apply their advice at once.
+- That a steady drift alone doesn't raise the center or take a fall back, and that a stronger slope is still climbed, with changes that take up to 12 intervals.
 - That a response with a fixed delay isn't taken for `no_gain`.
 - Which unclear measurements break a row of findings, and when the reason is `confirming`, `at_maximum` or `at_minimum`. These are compared with a plain model.
 - The wave's rhythm, and the length of each move within its limit, such as that a retried rise or fall is shorter.

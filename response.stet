@@ -22,14 +22,15 @@ pub const beats_per_round = cycles_per_round * beats_per_cycle
 // neighbor, where an average over all of them would understate it.
 const nearest_margin = 5.0
 
-// Throughput is only called flat if a slope of this steepness would have been clear.
+// Throughput is only called flat if a slope of this steepness would have stood out from the noise.
 const gentle_steepness = 0.2
 
 pub type Finding = more_is_better | fewer_is_better | flat | unclear
 
 pub data Reading {
   finding: Finding,
-  // From 0 to 1. It's above one half when the response beats its neighbors by the margin.
+  // From 0 to 1. It's above one half when the response, less what a drift could explain, beats its
+  // neighbors by the margin.
   confidence: F64,
   // By how many percent throughput changes, in either direction, for one percent more workers.
   // If it's flat, this is the most that could have been missed, and if it's unclear, 0.
@@ -37,6 +38,9 @@ pub data Reading {
 }
 
 data Cycle {
+  // The throughput in each beat. The middle two are on one side of the wave, and the last is on
+  // the same side as the next cycle's first.
+  beats: [F64; beats_per_cycle] = [0.0; beats_per_cycle],
   // The throughput on the wave's high side less that on its low side.
   contrast: F64 = 0.0,
   // The throughput in the cycle's first half less that in its second. A rhythm that slips against
@@ -65,6 +69,7 @@ pub spec fn Record.is_empty(self) -> Bool {
 // Adds one beat of the wave. Returns true if that completes a round.
 pub fn Record.add(edit self, side: Side, completed: F64, seconds: F64) -> Bool {
   throughput = completed / seconds
+  @open_cycle.beats[@beats_in_round % beats_per_cycle] = throughput
   @open_cycle.contrast += if side is :high { throughput } else { -throughput }
   is_first_half = @beats_in_round % beats_per_cycle < beats_per_cycle / 2
   @open_cycle.tilt += if is_first_half { throughput } else { -throughput }
@@ -94,7 +99,7 @@ pub fn Record.read(self, depth: F64) -> Reading {
       window.margin * noise(cycles, window.neighbors),
       nearest_margin * nearest_neighbor(cycles),
     )
-    confidence = confidence_in(response, threshold)
+    confidence = confidence_in(response, threshold + drift_allowance(cycles))
     if confidence > 0.5 {
       finding: Finding = if response > 0.0 { :more_is_better } else { :fewer_is_better }
       return Reading {
@@ -132,6 +137,34 @@ pub fn Record.leans_against(self, finding: Finding) -> Bool {
 // What the response would be if throughput were in proportion to the worker count.
 fn full_response(cycles: [Cycle], depth: F64) -> F64 {
   depth * cycles.sum(cycle => cycle.total) / F64(cycles.size)
+}
+
+// The most contrast that a steady drift could have given the average cycle.
+//
+// The wave cancels a drift between evenly spaced beats. But a change of count can take any time,
+// which isn't seen here, and the drift goes on meanwhile. So only the pace that it keeps while the
+// count is held is known to cancel. All the rest of it may have come at one of the wave's edges.
+fn drift_allowance(cycles: [Cycle]) -> F64 {
+  require not cycles.is_empty()
+
+  size = F64(cycles.size)
+  change = cycles[cycles.size - 1].beats[3] - cycles[0].beats[0]
+  sign = if change < 0.0 { -1.0 } else { 1.0 }
+  var slowest = F64.infinity()
+  for at, cycle in cycles {
+    slowest = min(slowest, sign * (cycle.beats[2] - cycle.beats[1]))
+    if at > 0 {
+      slowest = min(slowest, sign * (cycle.beats[0] - cycles[at - 1].beats[3]))
+    }
+  }
+
+  // Rounding can make a step look one unit of work longer than it was.
+  unit = (cycles.sum(cycle => cycle.rounding) / size).sqrt()
+  even_part = max(slowest - unit, 0.0) * (size * F64(beats_per_cycle) - 1.0)
+
+  // A pace that the window as a whole didn't keep is some other rhythm's, and not the drift's.
+  if even_part > change.abs() { return change.abs() / size }
+  (change.abs() - even_part) / size
 }
 
 // How much of the tilt can't be put down to a change in the workload. A drift or a step tilts the

@@ -43,6 +43,29 @@ test "a steep drift doesn't hide a response" {
     == [:more_is_better]
 }
 
+// Adding workers takes two intervals, so a cycle lasts for six.
+fn time_of(beat: Int) -> F64 { F64(beat + (beat + 3) / 4 * 2) }
+
+test "a response has to beat the part of a drift that came while the count changed" {
+  // That part is 200 in each cycle, and the response is 20.
+  expect findings(1, (beat, sign) => 9000.0 + 100.0 * time_of(beat) + 5.0 * sign)
+    == [:more_is_better]
+  expect findings(1, (beat, _) => 9000.0 + 100.0 * time_of(beat)) == [:unclear]
+  expect findings(1, (beat, _) => 9000.0 - 100.0 * time_of(beat)) == [:unclear]
+}
+
+test "a slow drift's rounding is no response" {
+  // The steps are 2 at each rising edge, 0 at each falling one, and 1 while the count is held.
+  expect findings(15, (beat, _) => (0.8 * F64(beat + (beat + 3) / 4) + 0.7).floor())
+    .all(finding => finding == :unclear)
+}
+
+test "a loud background that alternates doesn't make an uneven drift look even" {
+  swing = each(-500.0, -100.0, 50.0, 500.0)
+  expect findings(1, (beat, _) => 9000.0 + 100.0 * time_of(beat) + swing * F64(beat % 2))
+    == [:unclear]
+}
+
 test "one job more in each cycle could be rounding" {
   expect findings(1, (beat, sign) => if beat % 2 == 0 and sign > 0.0 { 3.0 } else { 2.0 })
     == [:unclear]
@@ -134,13 +157,15 @@ test "noise alone is unclear" {
 }
 
 // Seven neighbors are all that eight cycles have, so their noise is the textbook's standard error.
-test "one round agrees with a plain t-test, and a check of the nearest neighbor" (
+test "one round agrees with a plain t-test, a check of the nearest neighbor, and the drift" (
   seed: u32,
   gain: u8,
 ) {
   var rng = random.new(seed), contrasts = [0.0; 8], in_step = 0.0, out_of_step = 0.0
+  var seen = List<F64>()
   reading = readings(1, (beat, sign) => {
     throughput = 1000.0 + F64(gain) * sign + 100.0 * rng.normal()
+    seen.push(throughput)
     contrasts[beat / 4] += sign * throughput
 
     slip = (pi * F64(beat / 4 * 2 + 1) / 16.0).cos() / 8.0
@@ -151,7 +176,15 @@ test "one round agrees with a plain t-test, and a check of the nearest neighbor"
 
   mean = contrasts.sum() / 8.0
   error = (contrasts.sum(contrast => (contrast - mean).powi(2)) / 7.0 / 8.0).sqrt()
-  ratio = mean / max(10.2 * error, 5.0 * in_step.hypot(out_of_step))
+
+  // The count is held from each odd beat to the next. Only noise that happens to go the same way in
+  // all of those steps has a pace.
+  change = seen[31] - seen[0]
+  held = List.filled_by(15, at => (seen[2 * at + 2] - seen[2 * at + 1]) * change / change.abs())
+  pace = max((held.min() else panic("there are 15")) - 1.0, 0.0)
+  drift = (change.abs() - if 31.0 * pace > change.abs() { 0.0 } else { 31.0 * pace }) / 8.0
+
+  ratio = mean / (max(10.2 * error, 5.0 * in_step.hypot(out_of_step)) + drift)
   expect reading.confidence.is_near(ratio * ratio / (ratio * ratio + 1.0), 1e-9)
   expect (reading.finding == :more_is_better) == (ratio > 1.0)
 }

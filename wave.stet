@@ -3,7 +3,7 @@
 pub type Side = low | high
 
 // A cycle is low, high, high, low. Both sides have the same midpoint in time, so a steady drift in
-// the workload favors neither.
+// the workload favors neither, as long as the beats are evenly spaced.
 pub const beats_per_cycle = 4
 
 pub type Wave { beat: Int = 0, pub readonly is_upright: Bool = true }

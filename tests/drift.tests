@@ -17,6 +17,23 @@ test "shrinking throughput doesn't raise a pool that's slow to drop workers" {
   expect history.all(advice => advice.center <= 50)
 }
 
+test "a slow pool that's idle now and then, like clockwork, isn't raised by a drift" {
+  busy_for = each(1, 3, 4, 5, 6, 7, 8, 10)
+  to_add = each(1..=3)
+  var climber = starting_at(50), now = 0, ran = climber.workers()
+  for at in 0..1024 {
+    workers = climber.workers()
+    now += if workers > ran { 1 + to_add } else { 1 }
+    expect climber.report(Interval { completed: 10_000 + 10 * now, backlog: 1, workers }).center
+      <= 50
+    ran = workers
+    if at % busy_for == 0 {
+      _ = climber.report(Interval { completed: 0, backlog: 0, workers: climber.workers() })
+      now += 1
+    }
+  }
+}
+
 test "a slow pool climbs a real slope during a drift" {
   var climber = starting_at(50)
   delays = Delays { to_add: each(1, 3) }
