@@ -1,9 +1,7 @@
 # Notes
 
 ## Open questions about the spec
-1. **Must background load be told from a response in a pool that's slow to apply its advice?** Today it isn't always, which falls short of rule 4's intent. The intervals that are left out stretch the wave, so that turning it over no longer reverses it against the background. Take a pool that needs three intervals for each change, and whose throughput ignores its workers but swells by 30% every ten. In 2,500 intervals the center goes from 50 to 280 or to 3, depending on the phase. Turning the wave over at irregular times should cure it, but would change when every move comes.
-2. **Must it cope with throughput that's more than one interval late?** Today it doesn't, and README.md asks for longer intervals. With a delay of 1.5 intervals and a peak at 40, the center goes from 30 to 1, or from 100 to its maximum. The alternative is a setting for how many intervals to wait after each change.
-3. **Must a drift be told from a response when the pool also goes idle in the wave's own rhythm?** Today it isn't always, which falls short of rule 4. Take a pool whose throughput ignores its workers and grows by 10 in each interval, which needs two intervals to add workers, and which is idle for one just after the first counted interval at each new count. In 1,024 counted intervals the center goes from 50 to 182. Those intervals are exactly what a prompt pool reports with a real slope and twice the drift, and rules 2 and 3 forbid looking at the others. The alternative is never to climb a slope that's weaker than a cycle's drift, in any pool.
+1. **Must a drift be told from a response when the pool also goes idle in the wave's own rhythm?** Today it isn't always, which falls short of rule 4. Take a pool whose throughput ignores its workers and grows by 10 in each interval, which needs two intervals to add workers, and which is idle for one just after the first counted interval at each new count. In 1,024 counted intervals the center goes from 50 to 182. Those intervals are exactly what a prompt pool reports with a real slope and twice the drift, and rules 2 and 3 forbid looking at the others. The alternative is never to climb a slope that's weaker than a cycle's drift, in any pool.
 
 ## Rules that must always hold
 1. I'm never told to run fewer workers than my minimum, or more than my maximum.

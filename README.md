@@ -42,9 +42,11 @@ fn main() {
 | `workers` | How many workers really ran. |
 | `length` | How long it lasted. Leave it out if all intervals are equally long. |
 
-**Make an interval several times as long as a job.** Throughput has to respond within the interval in which the count changed. If it lags by a whole interval the response is lost, and the center stays. If it lags by more than one and less than three, the response looks reversed, and the center runs away from the peak with full confidence. If it's spread over four intervals or more, as in a moving average, it can look flat, and the center then sinks to `min_workers`.
+Two things can mislead it, which the reports can't settle and no setting cures.
 
-**Make it longer than a resize takes, too.** If several intervals are `not_applied` at each change, background load can pass for a response, and move the center far in either direction.
+**Make an interval several times as long as a job.** Throughput that's more than one interval late can mislead the package. It has to respond within the interval in which the count changed. If it lags by a whole interval the response is lost, and the center stays. If it lags by more than one and less than three, the response looks reversed, and the center runs away from the peak with full confidence. If it's spread over four intervals or more, as in a moving average, it can look flat, and the center then sinks to `min_workers`. So report each interval's own count of work, and not a smoothed one.
+
+**Keep background load out of the wave's rhythm.** Load whose period is that of the wave as your pool really runs it, unapplied intervals included, can pass for a response, and move the center far in either direction. That period is four intervals plus the delays of one change up and one down, so with a delay of three at each change it's ten. Of the periods from 3 to 30, only that one raises the center of such a pool. Choose an interval length that gives the wave another period than your timers have, or make it much longer than a resize, so that every advice is applied at once.
 
 ## What it returns
 `Advice` has the `workers` to run next, the `center`, a `confidence` and a `reason`. The confidence is that of the latest measurement, from 0 to 1, and above one half the response is clear. It's a score, and not a probability.
@@ -110,7 +112,7 @@ One pattern is known to defeat this: a pool that's slow to change, and that's al
 
 **Only tested:**
 - What a measurement finds, and that the confidence tells a response from noise. The margins are checked against Student's t. Chance can still imitate a response, though 60 million intervals of pure noise raised the center not once.
-- That the center finds and follows the peak, on simulated pools with random noise, drift, stalls, deadlocks, queues and background load in many rhythms. The pools with background load apply their advice at once.
+- That the center finds and follows the peak, on simulated pools with random noise, drift, stalls, deadlocks, queues and background load in many rhythms. The pools with background load apply their advice at once, or after three intervals.
 - That a steady drift alone doesn't raise the center or take a fall back, and that a stronger slope is still climbed, with changes that take up to 12 intervals.
 - That a response with a fixed delay isn't taken for `no_gain`.
 - Which unclear measurements break a row of findings, and when the reason is `confirming`, `at_maximum` or `at_minimum`. These are compared with a plain model.

@@ -1,7 +1,7 @@
 // Background load that has a rhythm of its own, such as a job that runs on a timer.
 import math { tau }
 import random
-import ./pools { hill, run, starting_at }
+import ./pools { Delays, hill, run, run_slowly, starting_at }
 
 test "a regular burst doesn't raise the center" {
   period = each(2..=64)
@@ -26,6 +26,22 @@ test "a regular swell doesn't raise the center" {
 
     expect history.all(advice => advice.reason != :more_is_better)
   }
+}
+
+// README.md gives this limit. Four counted intervals and two delays make a cycle of ten.
+test "only a swell with the period of a slow pool's wave raises its center" {
+  period = each(3..=30)
+  var has_risen = false
+  for offset in 0..period {
+    var climber = starting_at(50)
+    history = run_slowly(edit climber, 2500, Delays { to_add: 3, to_drop: 3 }, (at, _) => {
+      1000.0 + 300.0 * (tau * F64(at + offset) / F64(period)).sin()
+    })
+
+    if history.any(advice => advice.center > 50) { has_risen = true }
+  }
+
+  expect has_risen == (period == 10)
 }
 
 test "a swell that slips slowly against the wave doesn't raise the center" {
