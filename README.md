@@ -44,7 +44,7 @@ fn main() {
 
 Two things can mislead it, which the reports can't settle and no setting cures.
 
-**Make an interval several times as long as a job.** Throughput that's more than one interval late can mislead the package. It has to respond within the interval in which the count changed. If it lags by a whole interval the response is lost, and the center stays. If it lags by more than one and less than three, the response looks reversed, and the center runs away from the peak with full confidence. If it's spread over four intervals or more, as in a moving average, it can look flat, and the center then sinks to `min_workers`. So report each interval's own count of work, and not a smoothed one.
+**Make an interval several times as long as a job.** Throughput that's more than one interval late can mislead the package. Throughput has to respond within the interval in which the count changed. If it lags by a whole interval the response is lost, and the center stays. If it lags by more than one and less than three, the response looks reversed, and the center runs away from the peak with full confidence. If it's spread over four intervals or more, as in a moving average, it can look flat, and the center then sinks to `min_workers`. So report each interval's own count of work, and not a smoothed one.
 
 **Keep background load out of the wave's rhythm.** Load whose period is that of the wave as your pool really runs it, unapplied intervals included, can pass for a response, and move the center far in either direction. That period is four intervals plus the delays of one change up and one down, so with a delay of three at each change it's ten. Of the periods from 3 to 30, only that one raises the center of such a pool. Choose an interval length that gives the wave another period than your timers have, or make it much longer than a resize, so that every advice is applied at once.
 
