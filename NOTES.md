@@ -1,16 +1,19 @@
 # Notes
 
 ## Open questions about the spec
-1. **Must a drift be told from a response when the pool also goes idle in the wave's own rhythm?** Today it isn't always, which falls short of rule 4. Take a pool whose throughput ignores its workers and grows by 10 in each interval, which needs two intervals to add workers, and which is idle for one just after the first counted interval at each new count. In 1,024 counted intervals the center goes from 50 to 182. Those intervals are exactly what a prompt pool reports with a real slope and twice the drift, and rules 2 and 3 forbid looking at the others. The alternative is never to climb a slope that's weaker than a cycle's drift, in any pool.
+None.
 
 ## Rules that must always hold
 1. I'm never told to run fewer workers than my minimum, or more than my maximum.
-2. An interval with no backlog never gets me more workers, then or later.
-3. An interval in which I didn't run the recommended count changes nothing, even if it was also idle.
-4. The center never rises while the response is lost in noise, which is when the confidence is one half or less. It doesn't even do so to take a fall back, and it never rises for a steady drift alone, however long a change of count takes.
+2. An interval with no backlog never raises the advice, and never moves the center, then or later. Without `shed_after` it changes nothing.
+3. An interval in which I didn't run the recommended count changes nothing, even if it was also idle, or ran the full count.
+4. The center never rises while the response is lost in noise, which is when the confidence is one half or less. It doesn't even do so to take a fall back, and it never rises for a steady drift alone, however long a change of count takes. The one exception for a drift is a slow pool that's idle after every second counted interval, which can't be told from a prompt one. README.md gives that limit.
 5. When the response is clear, the center goes to the count with the most throughput, and follows it when the workload changes or drifts.
 6. A rise that costs more than half of my throughput is taken back after 32 counted intervals, whatever else they showed. Rules 1 to 3 hold meanwhile.
 7. After a fall that costs more than half of my throughput, the count that worked is tried again, and I get it back as soon as it's clearly better. Rules 1 to 4 hold throughout the doubt.
+8. The advice is always from my minimum to the full count, which is what the wave advises. It's lower only with `shed_after`.
+9. When work has waited for three applied intervals in a row, I'm advised the full count.
+10. Shedding never changes what's learned. The counted intervals of any history get exactly the advice that they'd get by themselves, without `shed_after`. Idle and `restored` intervals aren't counted.
 
 ## Other rules that a user would notice
 - Except to take a move back, the center moves only after three like findings in a row, so a first move or a turn takes at least 96 intervals. Along a slope it can then move every 32.
@@ -22,6 +25,7 @@
 - With `rise_undone` or `fall_in_doubt`, the confidence is still that of the latest measurement, which has no say in it.
 - The wave turns over after `fall_undone`, as after any finding, and not after `rise_undone` or `fall_in_doubt`.
 - The wave goes on while the response is lost in noise, so the count still wobbles above the center. A bound cuts the wave short on that side.
-- An idle pool isn't shrunk. Its advice stays as it was, and what was measured before still counts when the backlog returns.
-- Advice that's never applied is repeated forever, so `max_workers` must be a count that the pool can reach.
+- An idle pool is shrunk only with `shed_after`. Either way, what was measured before still counts when the backlog returns.
+- `shed` and `restored` come with the center and the confidence as they stood.
+- Advice that's never applied is repeated forever, so `max_workers` must be a count that the pool can reach. With `shed_after`, so must every count down to `min_workers`.
 - Background load with the wave's own period of four intervals holds the center still if it's stronger than the response. Another interval length gets around that. If intervals are left out now and then, such a load can occasionally move the center.
