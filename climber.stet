@@ -3,11 +3,13 @@
 // Run `workers()` workers for an interval, `report` how it went, and repeat. The advice
 // wobbles around a center in a small square wave, and the center moves when throughput follows
 // that wave clearly. A rise that costs more than half of the throughput is taken back. A fall that
-// does is doubted, and taken back once the old count is clearly better.
+// does is doubted, and taken back once the old count is clearly better. With `shed_after`, an idle
+// pool is advised fewer workers than the wave's full count, and gets them back when work waits.
 
 pub module
 
 import ./response { Reading, Record }
+import ./shedder { Shedder }
 import ./streak { Streak }
 import ./stride { Direction, Stride }
 import ./tally { Tally }
@@ -23,9 +25,16 @@ pub data Settings {
   // How far the wave goes to each side, as a share of the center. It goes at least one worker, and
   // its low side stops at half of the center.
   wobble_percent: Int = 10,
+  // How many idle intervals in a row shed a tenth of the workers. If it's left out, none are shed.
+  shed_after: Int? = none,
 }
 
-pub type BadSettings = min_below_one | max_below_min | start_out_of_bounds | wobble_out_of_range
+pub type BadSettings =
+  | min_below_one
+  | max_below_min
+  | start_out_of_bounds
+  | wobble_out_of_range
+  | shed_after_below_one
 
 BadSettings is Shown {
   fn text(self) -> Text {
@@ -34,6 +43,7 @@ BadSettings is Shown {
       :max_below_min => "max_workers must be at least min_workers"
       :start_out_of_bounds => "start must be from min_workers to max_workers"
       :wobble_out_of_range => "wobble_percent must be from 1 to 100"
+      :shed_after_below_one => "shed_after must be at least 1"
     }
   }
 }
@@ -45,7 +55,7 @@ pub data Interval {
   // The work that was finished, in any unit, such as jobs or bytes.
   completed: Size,
   // The work that was waiting for a worker. Give the least that you saw during the interval, or
-  // else what was waiting at its end.
+  // else what was waiting at its end. With `shed_after`, it must be in the unit of `completed`.
   backlog: Size,
   // How many workers really ran.
   workers: Int,
@@ -68,12 +78,14 @@ pub table Reason  | explanation: Str {
   no_backlog      | "no work was waiting, so the interval was left out"
   not_applied     | "the pool didn't run the recommended count, so the interval was left out"
   no_room         | "the bounds allow only one count"
+  shed            | "no work was waiting for a while, so the advice was lowered"
+  restored        | "work was waiting, so workers that had been shed were given back"
 }
 
 pub data Advice {
   // How many workers to run in the next interval.
   workers: Int,
-  // The best count found so far, which `workers` wobbles around.
+  // The best count found so far, which `workers` wobbles around unless some were shed.
   center: Int,
   // How clearly throughput followed the wave in the latest measurement, from 0 to 1. The response
   // is clear if this is above one half.
@@ -92,6 +104,7 @@ pub type Climber {
   pub readonly max_workers: Int,
   pub readonly center: Int,
   wobble_percent: Int,
+  internal readonly shedder: Shedder,
   wave: Wave = Wave.new(),
   record: Record = Record.new(),
   stride: Stride = Stride.new(),
@@ -120,16 +133,19 @@ pub fn Climber.new(settings: Settings) -> Climber fails BadSettings {
         <= settings.min_workers
         <= (settings.start else settings.min_workers)
         <= settings.max_workers
-      and 1 <= settings.wobble_percent <= 100)
+      and 1 <= settings.wobble_percent <= 100
+      and (settings.shed_after else 1) >= 1)
 
   claim if succeeds {
     result.min_workers == settings.min_workers
       and result.max_workers == settings.max_workers
       and result.center == (settings.start else settings.min_workers)
       and result.wobble_percent == settings.wobble_percent
+      and result.shedder.shed_after == settings.shed_after
+      and result.workers() == result.full_count()
   }
 
-  Settings { min_workers, max_workers, start, wobble_percent } = settings
+  Settings { min_workers, max_workers, start, wobble_percent, shed_after } = settings
   center = start else min_workers
 
   // With no workers nothing would be done, so a wave that reached 0 would stall the pool.
@@ -137,11 +153,19 @@ pub fn Climber.new(settings: Settings) -> Climber fails BadSettings {
   if max_workers < min_workers { fail :max_below_min }
   if not (min_workers <= center <= max_workers) { fail :start_out_of_bounds }
   if not (1 <= wobble_percent <= 100) { fail :wobble_out_of_range }
-  Climber { min_workers, max_workers, center, wobble_percent }
+  if shed_after is some(after) and after < 1 { fail :shed_after_below_one }
+  Climber { min_workers, max_workers, center, wobble_percent, shedder: Shedder.new(shed_after) }
 }
 
 // The count that is recommended now. Start the pool with this many.
 pub fn Climber.workers(self) -> Int {
+  claim @min_workers <= result <= @max_workers
+
+  @shedder.lowered else @full_count()
+}
+
+// What the wave advises, before any workers are shed.
+internal fn Climber.full_count(self) -> Int {
   claim @min_workers <= result <= @max_workers
 
   // It's one wobble from the center on the wave's side, unless a bound or half of the center comes
@@ -260,7 +284,13 @@ pub fn Climber.report(edit self, interval: Interval) -> Advice {
 
   // An idle pool's throughput shows how much work came in, and not how much it could do. The wave
   // waits too, so that it doesn't add workers that have nothing to do.
-  if interval.backlog == 0 { return @advice(:no_backlog) }
+  if interval.backlog == 0 {
+    has_shed = @shedder.add_idle(interval.workers, @min_workers)
+    return @advice(if has_shed { :shed } else { :no_backlog })
+  }
+
+  // A count below the full one is on neither side of the wave, so it isn't measured either.
+  if @shedder.add_waiting() { return @advice(:restored) }
   if @min_workers == @max_workers { return @advice(:no_room) }
 
   is_round_over =

@@ -105,10 +105,20 @@ test "settings that make no sense are refused" {
   expect Climber.new(Settings { ..good, wobble_percent: each(0, 101) }) fails :wobble_out_of_range
 }
 
+test "a shed_after below one is refused, after the other checks" {
+  bad = Settings { min_workers: 1, max_workers: 256, start: 50, shed_after: each(0, -1) }
+  expect Climber.new(bad) fails :shed_after_below_one
+  expect Climber.new(Settings { ..bad, min_workers: 0 }) fails :min_below_one
+  expect Climber.new(Settings { ..bad, max_workers: 0 }) fails :max_below_min
+  expect Climber.new(Settings { ..bad, start: 257 }) fails :start_out_of_bounds
+  expect Climber.new(Settings { ..bad, wobble_percent: 0 }) fails :wobble_out_of_range
+}
+
 expect "{BadSettings.min_below_one}" == "min_workers must be at least 1"
 expect "{BadSettings.max_below_min}" == "max_workers must be at least min_workers"
 expect "{BadSettings.start_out_of_bounds}" == "start must be from min_workers to max_workers"
 expect "{BadSettings.wobble_out_of_range}" == "wobble_percent must be from 1 to 100"
+expect "{BadSettings.shed_after_below_one}" == "shed_after must be at least 1"
 
 test "the wave waits while there's no backlog" {
   var climber = starting_at(50)

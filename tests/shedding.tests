@@ -1,0 +1,110 @@
+// Idle pools that shed their spare workers, and get them back when work waits.
+import climber { Advice, Climber, Interval, Settings }
+
+// The first advice is 45.
+const usual = Settings { min_workers: 1, max_workers: 256, start: 50 }
+
+fn shedding_after(intervals: Int) -> Climber {
+  Climber.new(Settings { ..usual, shed_after: intervals })
+}
+
+table Load | completed: Size | backlog: Size {
+  idle     | 1000            | 0
+  waiting  | 1000            | 10
+  stalled  | 0               | 100
+}
+
+// Reports an interval that ran `workers`, whatever was advised.
+fn report(edit climber: Climber, load: Load, workers: Int) -> Advice {
+  advice = climber.report(Interval { completed: load.completed, backlog: load.backlog, workers })
+  expect climber.workers() == advice.workers
+  advice
+}
+
+// Reports intervals that each ran the advice.
+fn apply(edit climber: Climber, loads: [Load]) -> List<Advice> {
+  loads.map(load => report(edit climber, load, climber.workers()))
+}
+
+fn idle_for(edit climber: Climber, intervals: Size) -> List<Advice> {
+  apply(edit climber, List.filled(intervals, Load.idle))
+}
+
+fn counts(history: [Advice]) -> List<Int> { history.map(advice => advice.workers) }
+
+test "the last of each row of idle intervals sheds a tenth" {
+  var climber = shedding_after(3)
+  history = idle_for(edit climber, 9)
+  expect counts(history) == [45, 45, 41, 41, 41, 37, 37, 37, 34]
+  expect history.all(advice => advice.center == 50)
+  for row in history.chunks(3) {
+    expect row.map(advice => advice.reason) == [:no_backlog, :no_backlog, :shed]
+  }
+}
+
+test "a backlog breaks the row of idle intervals" {
+  var climber = shedding_after(3)
+  history = apply(edit climber, [:idle, :idle, :waiting, :idle, :idle, :idle])
+  expect counts(history) == [45, 45, 55, 55, 55, 50]
+  expect history[2].reason == :measuring and history[5].reason == :shed
+}
+
+test "nothing is shed without the setting, or before the longest row ends" {
+  var climber = Climber.new(each(usual, Settings { ..usual, shed_after: Int.max_value() }))
+  expect idle_for(edit climber, 1000)
+    .all(advice => advice.workers == 45 and advice.reason == :no_backlog)
+}
+
+test "an unapplied interval neither adds to the idle row nor breaks it" {
+  var climber = shedding_after(3)
+  expect counts(idle_for(edit climber, 2)) == [45, 45]
+  unapplied = report(edit climber, each(Load.waiting, Load.idle), 44)
+  expect unapplied.workers == 45 and unapplied.reason == :not_applied
+  last = idle_for(edit climber, 1)[0]
+  expect last.workers == 41 and last.reason == :shed
+}
+
+test "shedding stops at the minimum" {
+  var climber = Climber.new(Settings { ..usual, min_workers: 40, shed_after: 1 })
+  history = apply(edit climber, [:idle, :idle, :idle, :waiting])
+  expect counts(history) == [41, 40, 40, 45]
+  expect history.map(advice => advice.reason) == [:shed, :shed, :no_backlog, :restored]
+}
+
+test "equal bounds leave nothing to shed" {
+  var climber = Climber.new(Settings { min_workers: 7, max_workers: 7, start: 7, shed_after: 1 })
+  history = apply(edit climber, [:idle, :waiting])
+  expect counts(history) == [7, 7]
+  expect history.map(advice => advice.reason) == [:no_backlog, :no_room]
+}
+
+// Runs counted intervals, and has the pool shed workers and get them back before each one.
+fn run_interrupted(edit climber: Climber, intervals: Size, throughput: fn(Int) -> Size) -> Advice {
+  var history = List<Advice>()
+  for _ in 0..intervals {
+    expect apply(edit climber, [:idle, :idle, :stalled]).map(advice => advice.reason)
+      == [:shed, :shed, :restored]
+    workers = climber.workers()
+    history.push(climber.report(Interval { completed: throughput(workers), backlog: 100, workers }))
+  }
+
+  history[intervals - 1]
+}
+
+test "a fall, its doubt and its undoing all wait while workers are shed" {
+  var climber = shedding_after(1)
+  fall = run_interrupted(edit climber, 96, workers => 10_000 - 100 * workers)
+  expect fall.center == 45 and fall.reason == :fewer_is_better
+  doubt = run_interrupted(edit climber, 32, workers => if workers >= 50 { 5000 } else { 0 })
+  expect doubt.center == 45 and doubt.reason == :fall_in_doubt
+  back = run_interrupted(edit climber, 32, workers => if workers >= 50 { 5000 } else { 0 })
+  expect back.center == 50 and back.reason == :fall_undone
+}
+
+test "a rise and its undoing wait while workers are shed" {
+  var climber = shedding_after(1)
+  rise = run_interrupted(edit climber, 96, workers => 100 * workers)
+  expect rise.center == 55 and rise.reason == :more_is_better
+  back = run_interrupted(edit climber, 32, _ => 0)
+  expect back.center == 50 and back.reason == :rise_undone
+}
