@@ -290,7 +290,8 @@ pub fn Climber.report(edit self, interval: Interval) -> Advice {
   }
 
   // A count below the full one is on neither side of the wave, so it isn't measured either.
-  if @shedder.add_waiting() { return @advice(:restored) }
+  is_swamped = interval.backlog > interval.completed
+  if @shedder.add_waiting(@full_count(), is_swamped) { return @advice(:restored) }
   if @min_workers == @max_workers { return @advice(:no_room) }
 
   is_round_over =

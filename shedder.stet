@@ -9,7 +9,10 @@ pub type Shedder {
   pub readonly lowered: Int? = none,
   // The idle intervals in a row, since the last one that shed.
   pub readonly idle_row: Int = 0,
+  // The intervals in a row that got workers back, but not all of them.
+  pub readonly restored_row: Int = 0,
 }
+  claim 0 <= @restored_row <= 2 and (@restored_row == 0 or @lowered is not none)
   claim if @shed_after is some(after) {
     0 <= @idle_row < after
   } else {
@@ -27,6 +30,7 @@ pub fn Shedder.add_idle(edit self, workers: Int, min_workers: Int) -> Bool {
   require 1 <= min_workers <= workers
 
   after = @shed_after else return false
+  @restored_row = 0
   @idle_row = (@idle_row + 1) % after
   if @idle_row > 0 or workers == min_workers { return false }
 
@@ -36,7 +40,25 @@ pub fn Shedder.add_idle(edit self, workers: Int, min_workers: Int) -> Bool {
 
 // Takes in an interval that ran the advice and had a backlog. Returns true if that raises the
 // advice, which it does unless that was the full count already.
-pub fn Shedder.add_waiting(edit self) -> Bool {
+pub fn Shedder.add_waiting(edit self, full_count: Int, is_swamped: Bool) -> Bool {
+  require if @lowered is some(workers) { 1 <= workers < full_count }
+
   @idle_row = 0
-  @lowered.take() is not none
+  workers = @lowered else return false
+  missing = full_count - workers
+  wanted = match @restored_row {
+    0 => max(1, workers / 4)
+    1 => workers
+    else => missing
+  }
+
+  if is_swamped or wanted >= missing {
+    @lowered = none
+    @restored_row = 0
+  } else {
+    @lowered = workers + wanted
+    @restored_row += 1
+  }
+
+  true
 }

@@ -78,6 +78,64 @@ test "equal bounds leave nothing to shed" {
   expect history.map(advice => advice.reason) == [:no_backlog, :no_room]
 }
 
+fn shed_to_8() -> Climber {
+  var climber = shedding_after(1)
+  expect idle_for(edit climber, 20)[19].workers == 8
+  climber
+}
+
+test "waiting work gets a quarter more, then double, and then the full count" {
+  var climber = shed_to_8()
+  history = apply(edit climber, [:waiting, :waiting, :waiting, :waiting])
+  expect counts(history) == [10, 20, 45, 55]
+  expect history.map(advice => advice.reason) == [:restored, :restored, :restored, :measuring]
+}
+
+test "an idle interval breaks the row of restored ones" {
+  var climber = shed_to_8()
+  history = apply(edit climber, [:waiting, :idle, :waiting, :waiting, :waiting])
+  expect counts(history) == [10, 9, 11, 22, 45]
+}
+
+test "an idle interval breaks that row even if it sheds nothing" {
+  var climber = shedding_after(2)
+  expect idle_for(edit climber, 40)[39].workers == 8
+  expect counts(apply(edit climber, [:waiting, :idle, :waiting, :idle])) == [10, 10, 12, 12]
+}
+
+test "a pool that was shed to one worker gets a whole one back" {
+  var climber = shedding_after(1)
+  expect idle_for(edit climber, 100)[99].workers == 1
+  expect counts(apply(edit climber, [:waiting, :waiting, :waiting])) == [2, 4, 45]
+}
+
+test "a backlog that's greater than what was completed gets the full count at once" {
+  (completed, backlog, expected) = each((1000, 1000, 10), (1000, 1001, 45), (0, 1, 45))
+  var climber = shed_to_8()
+  advice = climber.report(Interval { completed, backlog, workers: 8, length: each(1s, 1ms, 1h) })
+  expect advice.workers == expected and advice.reason == :restored
+}
+
+test "an unapplied interval neither adds to the restored row nor breaks it, even at the full count" {
+  var climber = shed_to_8()
+  history = [
+    report(edit climber, :waiting, 8),
+    report(edit climber, :idle, 45),
+    report(edit climber, :waiting, 45),
+    report(edit climber, :waiting, 10),
+  ]
+
+  expect counts(history) == [10, 10, 10, 20]
+  expect history.map(advice => advice.reason) == [:restored, :not_applied, :not_applied, :restored]
+}
+
+test "doubling the largest pool stops at the full count" {
+  most = Int.max_value()
+  var climber = Climber.new(Settings { ..usual, max_workers: most, start: most, shed_after: 1 })
+  history = apply(edit climber, [:idle, :idle, :idle, :idle, :waiting, :waiting])
+  expect history[4].workers < history[5].workers and history[5].workers == 8_301_034_833_169_298_227
+}
+
 // Runs counted intervals, and has the pool shed workers and get them back before each one.
 fn run_interrupted(edit climber: Climber, intervals: Size, throughput: fn(Int) -> Size) -> Advice {
   var history = List<Advice>()
@@ -107,4 +165,33 @@ test "a rise and its undoing wait while workers are shed" {
   expect rise.center == 55 and rise.reason == :more_is_better
   back = run_interrupted(edit climber, 32, _ => 0)
   expect back.center == 50 and back.reason == :rise_undone
+}
+
+// Runs 2,000 intervals of a queue whose jobs arrive at the start of each, and returns the last
+// 1,000. A worker completes up to 100 jobs.
+fn run_queue(edit climber: Climber, later_arrivals: Size) -> List<Interval> {
+  var history = List<Interval>(), backlog = 0
+  for at in 0..2000 {
+    workers = climber.workers()
+    backlog += if at < 1000 { 450 } else { later_arrivals }
+    completed = min(backlog, 100 * workers)
+    backlog -= completed
+    history.push(Interval { completed, backlog, workers })
+    expect climber.report(history[at]).center == 50
+  }
+
+  history[1000..]
+}
+
+test "a steady queue runs just the workers that it needs" {
+  var shedding = shedding_after(10), plain = Climber.new(usual)
+  expect run_queue(edit shedding, 450).all(ran => ran.workers is 4 | 5 and ran.backlog <= 50)
+  expect run_queue(edit plain, 450).all(ran => ran.workers == 45)
+}
+
+test "a queue that's flooded gets its workers back in one interval" {
+  var climber = shedding_after(10)
+  flood = run_queue(edit climber, 4000)[..5]
+  expect flood.map(ran => ran.workers) == [5, 45, 55, 55, 45]
+  expect flood.map(ran => ran.backlog) == [3550, 3050, 1550, 50, 0]
 }
