@@ -126,6 +126,7 @@ pub type Climber {
   claim if @doubt is some(from) {
     @center < from <= @max_workers and @move is none and @streak.findings.is_empty()
   }
+  claim if @shedder.lowered is some(workers) { @min_workers <= workers < @full_count() }
 
 pub fn Climber.new(settings: Settings) -> Climber fails BadSettings {
   claim succeeds
@@ -159,7 +160,8 @@ pub fn Climber.new(settings: Settings) -> Climber fails BadSettings {
 
 // The count that is recommended now. Start the pool with this many.
 pub fn Climber.workers(self) -> Int {
-  claim @min_workers <= result <= @max_workers
+  claim @min_workers <= result <= @full_count() <= @max_workers
+  claim if @shedder.shed_after is none { result == @full_count() }
 
   @shedder.lowered else @full_count()
 }
@@ -184,19 +186,67 @@ internal fn Climber.full_count(self) -> Int {
 // Takes in one interval, and says how many workers to run in the next.
 pub fn Climber.report(edit self, interval: Interval) -> Advice {
   claim @min_workers == old @min_workers and @max_workers == old @max_workers
-  claim @wobble_percent == old @wobble_percent
+  claim @wobble_percent == old @wobble_percent and @shedder.shed_after == old @shedder.shed_after
   claim @min_workers <= result.workers <= @max_workers
   claim result.workers == @workers() and result.center == @center
 
-  // An interval that's left out leaves no trace, so it can't affect later advice either.
-  claim if interval.backlog == 0 or interval.workers != (old self).workers() {
-    identical(self, old self) and result.workers == (old self).workers()
+  spec advised = (old self).workers()
+  spec full = (old self).full_count()
+  spec is_applied = interval.workers == advised
+  spec is_idle = is_applied and interval.backlog == 0
+  spec is_waiting = is_applied and interval.backlog > 0
+
+  // An unapplied interval leaves no trace, so it can't affect later advice either. Nor does an idle
+  // one, unless the pool sheds.
+  claim if not is_applied or (is_idle and @shedder.shed_after is none) {
+    identical(self, old self) and result.workers == advised
   }
 
-  // The reason says when that happened, and why.
-  claim (result.reason is :not_applied) == (interval.workers != (old self).workers())
-  claim (result.reason is :no_backlog)
-    == (interval.backlog == 0 and interval.workers == (old self).workers())
+  // Only an interval that ran the full count, with work waiting, changes what's learned.
+  claim if is_waiting and advised == full {
+    result.workers == @full_count()
+  } else {
+    identical(self, Climber { ..old self, shedder: @shedder })
+  }
+
+  // The reason says when an interval was left out, and why.
+  claim (result.reason is :not_applied) == not is_applied
+  claim (result.reason is :no_backlog | :shed) == is_idle
+  claim (result.reason is :restored) == (is_waiting and advised < full)
+
+  // The last of a row of idle intervals sheds a tenth, if there's room. Any other repeats the
+  // advice.
+  spec ends_row =
+    is_idle and old @shedder.shed_after is some(after) and old @shedder.idle_row + 1 == after
+
+  claim (result.reason is :shed) == (ends_row and advised > @min_workers)
+  claim if result.reason is :shed {
+    result.workers == max(advised - max(1, advised / 10), @min_workers)
+  }
+
+  claim if result.reason is :no_backlog { result.workers == advised }
+  claim if is_idle and @shedder.shed_after is not none {
+    @shedder.idle_row == if ends_row { 0 } else { old @shedder.idle_row + 1 }
+  }
+
+  claim if is_waiting { @shedder.idle_row == 0 }
+
+  // A row of waiting intervals gets a quarter more, then double, and then the full count. One that
+  // left more waiting than it completed gets that at once.
+  spec place = old @shedder.restored_row + 1
+
+  claim if result.reason is :restored {
+    result.workers
+      == if interval.backlog > interval.completed or place == 3 {
+        full
+      } else {
+        min(if place == 1 { advised + max(1, advised / 4) } else { 2 * advised }, full)
+      }
+  }
+
+  claim if is_applied {
+    @shedder.restored_row == if is_waiting and result.workers < @full_count() { place } else { 0 }
+  }
 
   // The center rises only on a clear response, and the reason says which way it went.
   claim if @center > old @center { result.confidence > 0.5 }
@@ -276,7 +326,7 @@ pub fn Climber.report(edit self, interval: Interval) -> Advice {
   }
 
   claim if result.reason is :lost_in_noise | :no_gain { result.confidence <= 0.5 }
-  claim if result.reason is :measuring | :no_backlog | :not_applied | :no_room {
+  claim if result.reason is :measuring | :no_backlog | :not_applied | :no_room | :shed | :restored {
     result.confidence == old @confidence
   }
 
@@ -323,9 +373,25 @@ pub fn Climber.report(edit self, interval: Interval) -> Advice {
   @advice(reason)
 }
 
+// Whether the two are alike in everything but their shedding.
+internal spec fn Climber.has_learned_as(self, other: Climber) -> Bool {
+  @min_workers == other.min_workers
+    and @max_workers == other.max_workers
+    and @center == other.center
+    and @wobble_percent == other.wobble_percent
+    and identical(@wave, other.wave)
+    and identical(@record, other.record)
+    and identical(@stride, other.stride)
+    and identical(@confidence, other.confidence)
+    and identical(@streak, other.streak)
+    and identical(@round, other.round)
+    and identical(@move, other.move)
+    and @doubt == other.doubt
+}
+
 // Puts the center back where it stood before the last move.
 fn Climber.go_back(edit self, to: Int) {
-  require @move is none, @doubt is none, @round.intervals == 0
+  require @move is none, @doubt is none, @round.intervals == 0, @shedder.lowered is none
   require @min_workers <= to <= @max_workers, to != @center
 
   @stride.turn_back(if to > @center { :up } else { :down }, (to - @center).abs())
@@ -342,7 +408,7 @@ fn Climber.forget(edit self) {
 }
 
 fn Climber.follow(edit self, reading: Reading) -> Reason {
-  require @move is none, @round.intervals == 0
+  require @move is none, @round.intervals == 0, @shedder.lowered is none
 
   claim (result is :fall_undone) == (old @doubt is not none and reading.finding is :more_is_better)
 

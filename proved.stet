@@ -14,11 +14,14 @@ pub fn advise_all(edit climber: Climber, intervals: [Interval]) -> List<Advice> 
   history
 }
 
-// However long a pool is idle, and whatever it completes meanwhile, it's left just as it was.
+// However long a pool is idle, and whatever it completes meanwhile, it gets no more workers, and
+// all that was learned is left just as it was. Without `shed_after`, so is everything else.
 pub fn idle_through(edit climber: Climber, intervals: [Interval]) {
   require every interval in intervals { interval.backlog == 0 }
 
-  claim identical(climber, old climber)
+  claim climber.workers() <= (old climber).workers()
+  claim climber.has_learned_as(old climber)
+  claim if old climber.shedder.shed_after is none { identical(climber, old climber) }
 
   for interval in intervals { _ = climber.report(interval) }
 }
@@ -44,7 +47,7 @@ pub fn judges_costly_moves(
   after: [Interval],
 ) -> ProofOnly<Bool> {
   // With equal bounds no interval is counted.
-  require climber.min_workers < climber.max_workers
+  require climber.min_workers < climber.max_workers, is_at_full_count(climber)
   require before.size == 32, after.size == 32
 
   claim result
@@ -89,6 +92,8 @@ pub fn judges_costly_moves(
 
 // However long a doubt lasts, the wave reaches the old center in every four counted intervals.
 pub fn retries_old_count(edit climber: Climber, intervals: [Interval; 4]) -> Bool {
+  require is_at_full_count(climber)
+
   claim result
 
   from = climber.doubt else return true
@@ -166,9 +171,12 @@ spec fn progress(climber: Climber, finding: Finding) -> Int {
 spec fn work(intervals: [Interval]) -> Int { intervals.sum(interval => interval.completed) }
 spec fn micros(intervals: [Interval]) -> Int { intervals.sum(interval => interval.length.micros()) }
 
-// Reports an interval so that it's counted: it ran as advised, and had work waiting.
+// No interval is counted while workers are shed.
+fn is_at_full_count(climber: Climber) -> Bool { climber.shedder.lowered is none }
+
+// Reports an interval that ran as advised, and had work waiting. At the full count, it's counted.
 fn count(edit climber: Climber, interval: Interval) -> Advice {
-  claim if old climber.min_workers < old climber.max_workers {
+  claim if old climber.min_workers < old climber.max_workers and is_at_full_count(old climber) {
     if old climber.round.intervals == 31
         and old climber.move is some(move)
         and 2 * (old climber.round.work + interval.completed) * move.before.micros
@@ -191,7 +199,7 @@ fn count(edit climber: Climber, interval: Interval) -> Advice {
 }
 
 fn count_all(edit climber: Climber, intervals: [Interval]) {
-  require climber.min_workers < climber.max_workers, intervals.size < 32
+  require climber.min_workers < climber.max_workers, intervals.size < 32, is_at_full_count(climber)
 
   claim has_counted(climber, old climber, intervals)
 
@@ -205,6 +213,7 @@ fn count_all(edit climber: Climber, intervals: [Interval]) {
 // What less than a round of counted intervals does. If they began a round, it holds just them.
 spec fn has_counted(now: Climber, earlier: Climber, intervals: [Interval]) -> Bool {
   now.min_workers < now.max_workers
+    and is_at_full_count(now)
     and now.round.intervals == (earlier.round.intervals + intervals.size) % 32
     and if earlier.round.intervals == 0 {
       now.round.work == work(intervals)
