@@ -26,6 +26,48 @@ pub fn idle_through(edit climber: Climber, intervals: [Interval]) {
   for interval in intervals { _ = climber.report(interval) }
 }
 
+// Shedding never changes what's learned. A climber without the setting, which is told only of the
+// counted intervals, gives just the same advice for each. In between it has the same center, and
+// what it advises is the full count.
+pub fn learns_the_same(settings: Settings, intervals: [Interval]) -> Bool {
+  claim result
+
+  // Settings that are refused have no history.
+  var climber = Climber.new(settings) catch _ { return true }
+  var plain = Climber.new(Settings { ..settings, shed_after: none }) catch _ { return false }
+  for interval in intervals {
+    invariant climber.has_learned_as(plain) and plain.shedder.shed_after is none
+
+    is_counted = interval.backlog > 0 and interval.workers == climber.workers() == plain.workers()
+    advice = climber.report(interval)
+    if is_counted and advice != plain.report(interval) { return false }
+    if advice.center != plain.center or climber.full_count() != plain.workers() { return false }
+  }
+
+  true
+}
+
+// Once work has waited for three applied intervals in a row, the advice is the full count, however
+// many unapplied ones came between them.
+pub fn gives_back_in_three(edit climber: Climber, intervals: [Interval]) -> Bool {
+  claim result
+
+  var waited = 0
+  for interval in intervals {
+    invariant 0 <= waited <= 3
+    invariant is_at_full_count(climber) or climber.shedder.restored_row >= waited
+
+    if interval.workers == climber.workers() {
+      waited = if interval.backlog > 0 { min(waited + 1, 3) } else { 0 }
+    }
+
+    advice = climber.report(interval)
+    if waited == 3 and advice.workers != climber.full_count() { return false }
+  }
+
+  true
+}
+
 // The center doesn't creep up in a history that has no confident advice.
 pub fn is_ever_confident(edit climber: Climber, intervals: [Interval]) -> Bool {
   claim result or climber.center <= old climber.center
