@@ -1,6 +1,6 @@
 # climber
 
-A Stet package that finds the number of workers that gives a pool the most throughput. It wobbles the recommended count around a center in a small square wave, measures how strongly throughput follows that rhythm compared with the rhythms next to it, and moves the center when the response is clear. It reads no clock and starts no workers, so it fits any pool.
+A Stet package that finds the number of workers that gives a pool the most throughput. It wobbles the recommended count around a center in a small square wave, measures how strongly throughput follows that rhythm compared with the rhythms next to it, and moves the center when the response is clear. If you like, it also sheds the workers that an idle pool doesn't need. It reads no clock and starts no workers, so it fits any pool.
 
 Add it to your program with `stet add PATH/TO/THIS/FOLDER pools/climber`.
 
@@ -34,11 +34,12 @@ fn main() {
 | `min_workers`, `max_workers` | The bounds. The minimum is at least 1. |
 | `start` | The first center, which is `min_workers` if you leave it out. |
 | `wobble_percent` | How far the wave goes to each side, from 1 to 100. It's 10 by default, and at least one worker. The low side stops at half of the center. A wider wave is heard through more noise, and costs more throughput. |
+| `shed_after` | How many idle intervals in a row shed a tenth of the workers. It's at least 1. If you leave it out, none are shed. See [Shedding spare workers](#shedding-spare-workers). |
 
 | `Interval` | |
 |-|-|
 | `completed` | The work that was finished, in any unit. |
-| `backlog` | The work that was waiting: the least that you saw, or else what was left at the end. |
+| `backlog` | The work that was waiting: the least that you saw, or else what was left at the end. With `shed_after`, it must be in the same unit as `completed`. |
 | `workers` | How many workers really ran. |
 | `length` | How long it lasted. Leave it out if all intervals are equally long. |
 
@@ -64,11 +65,71 @@ Two things can mislead it, which the reports can't settle and no setting cures.
 | `lost_in_noise` | Stayed. This is also the usual answer at the peak, where there's no slope to hear. |
 | `at_maximum`, `at_minimum`, `no_room` | Stayed, because of the bounds. |
 | `no_backlog`, `not_applied` | Stayed. The interval was left out, and the last count is repeated. One that's both idle and unapplied is `not_applied`. |
+| `shed`, `restored` | Stayed. The interval was left out, and the count was lowered or raised again. These come only with `shed_after`. |
 
 On a simulated smooth peak at 4 to 400 workers, with 5% noise in each interval, it took about 500 intervals to get within a tenth of the best throughput, and then averaged 97% to 99% of it. With 20% noise that took a few thousand intervals, and with 40% it often never got there. Longer intervals or a wider wave help then.
 
+## Shedding spare workers
+A pool that keeps up with its work has no backlog, so its advice never changes, however many workers it has to spare. Set `shed_after` to have them shed, and given back when work waits.
+
+```stet
+import pools/climber { Climber, Interval, Settings }
+
+fn main() {
+  settings = Settings { min_workers: 1, max_workers: 256, start: 50, shed_after: 10 }
+  var climber = Climber.new(settings), backlog = 0
+  for at in 1..=1005 {
+    workers = climber.workers()
+    backlog += if at <= 1000 { 450 } else { 4000 }  // Jobs arrive.
+    completed = min(backlog, 100 * workers)         // Each worker does up to 100.
+    backlog -= completed
+    advice = climber.report(Interval { completed, backlog, workers })
+    Console.print("{at}: {workers} workers left {backlog} jobs ({advice.reason})")
+  }
+}
+```
+
+This queue goes from 45 workers down to 4 or 5, and never leaves more than 50 jobs. When the flood comes, it runs 5, 45, 55, 55 and 45 workers, and has then caught up.
+
+The **full count** is what the wave advises. With `shed_after`, the advice is anywhere from `min_workers` to the full count, and `workers()` always gives the latest advice. An interval is **applied** if it ran the advice, whether or not that was the full count, and **idle** if it had no backlog.
+
+**Shedding.** The last of `shed_after` idle intervals in a row lowers the advice by a tenth, rounded down, and by at least one worker, but not below the minimum. Its reason is `shed`, and counting then starts again. Any other idle interval repeats the advice with `no_backlog`, as does every idle one at the minimum. An interval with a backlog breaks the row.
+
+**Giving back.** An interval that has a backlog, and ran an advice below the full count, gets `restored`. It raises the advice, but never above the full count:
+- The first in a row adds a quarter, rounded down, and at least one worker.
+- The second doubles the advice.
+- The third gives the full count.
+- Any of them gives the full count at once if its `backlog` is greater than what it `completed`. So the two must be in the same unit.
+
+An idle interval breaks this row.
+
+**What stays.** An unapplied interval changes nothing, even if it ran the full count. It adds to neither row, and breaks neither. So your pool has to be able to run every count down to `min_workers`, and one that's slow to resize is slow to get its workers back.
+
+Idle and `restored` intervals aren't counted. The center, the confidence, the wave's place, the measurements, the findings, the comparison after a move and any doubt all wait. They go on with the next interval that runs the full count and has a backlog.
+
+### What it costs, and how to choose `shed_after`
+**The pool finds its need by shedding too far, so some work waits each time.** More of it waits if you report the least backlog that you saw than if you report what was left at the end. An interval that began with an empty queue then looks idle even though it fell behind, so the workers come back at least an interval later.
+
+Here is a simulated queue that gets about 2,000 jobs in each interval, give or take 10%, and whose workers do 100 each. It needs 20 workers on average. Without the setting it runs 45, and no work waits. With it, it averages 25 to 28 in each of these cases:
+
+| `shed_after` | Intervals that end with work waiting | Jobs left, on average | The same two, if you report the least backlog |
+|-|-|-|-|
+| 1 | 22.2% | 44.5 | 28.5%, 97.7 |
+| 3 | 9.9% | 13.8 | 15.9%, 36.5 |
+| 10 | 3.4% | 3.6 | 8.3%, 13.1 |
+| 30 | 1.2% | 1.0 | 4.5%, 5.4 |
+| 100 | 0.4% | 0.3 | 1.9%, 1.8 |
+
+So `shed_after` trades how often work waits against how soon you stop paying. Start with 10, and then go by these:
+- **Raise it if work waits too often.** A pool sheds too far at most once in every `shed_after` intervals.
+- **Lower it if spare workers stay too long.** Halving a large pool takes seven or eight sheds, and going from 54 workers to 5 takes 25. Each takes `shed_after` idle intervals.
+- **If work comes in bursts that have a backlog, make it longer than the lulls between them** to keep the workers for the next burst.
+- **Set `min_workers` to what you must always have.** Shedding goes that low in a quiet spell, whatever the center is.
+
+If the pool needs nearly its full count, work that waited after a shed can still be waiting at the full count. Those intervals are counted like any others, so the center may find sooner that more workers are better.
+
 ## A rise that wrecks throughput
-After each rise, the throughput of the next 32 counted intervals is compared with that of the 32 before it, as total work over total time. Idle and unapplied intervals aren't counted. If it fell to less than half, the 32nd report puts the center back, with `rise_undone`. Exactly half isn't enough. This needs no confirming, and wins over whatever else those intervals showed. The next rise needs three new findings, and may be shorter.
+After each rise, the throughput of the next 32 counted intervals is compared with that of the 32 before it, as total work over total time. Idle, `restored` and unapplied intervals aren't counted. If it fell to less than half, the 32nd report puts the center back, with `rise_undone`. Exactly half isn't enough. This needs no confirming, and wins over whatever else those intervals showed. The next rise needs three new findings, and may be shorter.
 
 The reports can't tell a limit, such as a deadlock above 20 workers, from an outage. So an outage just after a rise takes it back too, and a limit is tried again and again, at a cost each time.
 
@@ -93,12 +154,15 @@ A steady drift alone doesn't raise the center, however long your pool takes to a
 
 That part is at most what throughput drifts in one cycle of the wave, unapplied intervals included. It's next to nothing in a prompt pool with no noise. A slope that's weaker may be lost in noise until the drift ends, and a wider wave helps then.
 
-One pattern is known to defeat this: a pool that's slow to change, and that's also idle after every second counted interval, like clockwork. Another interval length gets around it.
+**One pattern defeats this:** a pool that's slow to change, and that's also idle after every second counted interval, like clockwork. Its counted intervals can't be told from those of a prompt pool with a real slope, so a drift can raise its center, with or without `shed_after`. Another interval length gets around it.
 
 ## How sure it is
 **Proved,** for every history of reports:
-- The recommended count is within your bounds. It's one wobble above or below the center, as the wave says, unless a bound or half of the center comes first. In a doubt, the high side is at least the old center.
-- An interval with no backlog, or in which the advice wasn't applied, changes nothing. So it can't raise the count, then or later.
+- The recommended count is from your minimum to the full count, and without `shed_after` it's the full count. That is within your bounds. It's one wobble above or below the center, as the wave says, unless a bound or half of the center comes first. In a doubt, the high side is at least the old center.
+- An interval in which the advice wasn't applied changes nothing. Without `shed_after`, nor does one with no backlog.
+- An idle interval never raises the advice, and never moves the center, then or later.
+- Workers are shed and given back just when the rules above say, and by just that many. When work has waited for three applied intervals in a row, the advice is the full count.
+- Shedding never changes what's learned. The counted intervals of any history get exactly the advice that they'd get by themselves, without the setting.
 - The confidence is from 0 to 1. The center rises only with a confidence above one half, and so never with `lost_in_noise`. The reason always says which way it moved.
 - Except to take a move back, the center moves exactly when a measurement gives the third like finding in a row and no bound is in the way. A clear measurement is always a finding, unless it ends a move that cost more than half of the throughput. After each finding the wave turns over, and measuring starts afresh.
 - So the center stays put for the first 95 counted intervals. For 95 after a move it goes the other way only to take one back, and for 95 after going back it doesn't move.
@@ -116,6 +180,7 @@ One pattern is known to defeat this: a pool that's slow to change, and that's al
 - That a steady drift alone doesn't raise the center or take a fall back, and that a stronger slope is still climbed, with changes that take up to 12 intervals.
 - That a response with a fixed delay isn't taken for `no_gain`.
 - Which unclear measurements break a row of findings, and when the reason is `confirming`, `at_maximum` or `at_minimum`. These are compared with a plain model.
+- How many workers shedding saves and how much work it keeps waiting, on simulated queues.
 - The wave's rhythm, and the length of each move within its limit, such as that a retried rise or fall is shorter.
 
 **Checked at run time,** as you build an `Interval`: a `completed` or `backlog` that's negative or above 2^56, or a `length` that isn't positive, is a panic.
