@@ -143,6 +143,7 @@ pub fn Climber.new(settings: Settings) -> Climber fails BadSettings {
       and result.center == (settings.start else settings.min_workers)
       and result.wobble_percent == settings.wobble_percent
       and result.shedder.shed_after == settings.shed_after
+      and result.shedder.idle_row == 0
       and result.workers() == result.full_count()
   }
 
