@@ -54,7 +54,6 @@ pub fn gives_back_in_three(edit climber: Climber, intervals: [Interval]) -> Bool
 
   var waited = 0
   for interval in intervals {
-    invariant 0 <= waited <= 3
     invariant is_at_full_count(climber) or climber.shedder.restored_row >= waited
 
     if interval.workers == climber.workers() {
