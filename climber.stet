@@ -5,6 +5,7 @@
 // that wave clearly. A rise that costs more than half of the throughput is taken back. A fall that
 // does is doubted, and taken back once the old count is clearly better. With `shed_after`, an idle
 // pool is advised fewer workers than the wave's full count, and gets them back when work waits.
+// The maximum can be changed between reports, and what was learned carries on.
 
 pub module
 
@@ -182,6 +183,16 @@ internal fn Climber.full_count(self) -> Int {
   }
 
   @workers_on(@wave.side())
+}
+
+// Changes the maximum at once, so ask `workers()` for the count to run next. A center that's above
+// it is cut, and has to climb again if the maximum is raised. All else carries on.
+pub fn Climber.set_max_workers(edit self, max_workers: Int) fails BadSettings {
+  if max_workers < @min_workers { fail :max_below_min }
+
+  @max_workers = max_workers
+  @center = min(@center, max_workers)
+  @shedder.fit_under(@full_count())
 }
 
 // Takes in one interval, and says how many workers to run in the next.

@@ -62,3 +62,11 @@ pub fn Shedder.add_waiting(edit self, full_count: Int, is_swamped: Bool) -> Bool
 
   true
 }
+
+// Takes in a new full count. If that's no higher than the lowered advice, nothing is shed any more.
+pub fn Shedder.fit_under(edit self, full_count: Int) {
+  if @lowered is some(workers) and workers >= full_count {
+    @lowered = none
+    @restored_row = 0
+  }
+}

@@ -1,0 +1,142 @@
+// Pools whose maximum changes while they run.
+import climber { Advice, Climber, Interval, Reason, Settings }
+
+// The first advice is 45.
+const usual = Settings { min_workers: 1, max_workers: 256, start: 50 }
+
+// Reports intervals that each ran the advice. `completed` is given the worker count.
+fn run(
+  edit climber: Climber,
+  intervals: Size,
+  completed: fn(Int) -> Size,
+  backlog: Size = 100,
+) -> List<Advice> {
+  List.filled_by(intervals, _ => {
+    workers = climber.workers()
+    climber.report(Interval { completed: completed(workers), backlog, workers })
+  })
+}
+
+fn busy_for(edit climber: Climber, intervals: Size) -> List<Advice> {
+  run(edit climber, intervals, _ => 1000)
+}
+
+fn idle_for(edit climber: Climber, intervals: Size) -> List<Advice> {
+  run(edit climber, intervals, _ => 1000, backlog: 0)
+}
+
+fn rising(workers: Int) -> Size { 100 * workers }
+fn counts(history: [Advice]) -> List<Int> { history.map(advice => advice.workers) }
+fn reasons(history: [Advice]) -> List<Reason> { history.map(advice => advice.reason) }
+
+// The last advice's center and reason.
+fn ending(history: [Advice]) -> (Int, Reason) {
+  last = history[history.size - 1]
+  (last.center, last.reason)
+}
+
+test "a cut lowers the center at once, and a raise doesn't put it back" {
+  var climber = Climber.new(usual)
+  climber.set_max_workers(20)
+  expect climber.max_workers == 20 and climber.center == 20 and climber.workers() == 18
+  history = busy_for(edit climber, 4)
+  expect counts(history) == [20, 20, 18, 18] and history.all(advice => advice.reason == :measuring)
+
+  climber.set_max_workers(256)
+  expect climber.center == 20 and climber.workers() == 18
+  expect counts(busy_for(edit climber, 4)) == [22, 22, 18, 18]
+}
+
+test "the next interval is applied if it ran the count from after the change" {
+  var climber = Climber.new(usual)
+  expect counts(busy_for(edit climber, 1)) == [55]
+  climber.set_max_workers(52)
+  expect climber.center == 50 and climber.workers() == 52
+
+  stale = climber.report(Interval { completed: 1000, backlog: 100, workers: 55 })
+  expect stale.workers == 52 and stale.reason == :not_applied
+  history = busy_for(edit climber, 2)
+  expect counts(history) == [52, 45] and reasons(history) == [:measuring, :measuring]
+}
+
+test "the maximum can be anything from the minimum up" {
+  var climber = Climber.new(Settings { ..usual, min_workers: 10 })
+  expect climber.set_max_workers(each(9, 0, -1, Int.min_value())) fails :max_below_min
+  expect climber.max_workers == 256 and climber.center == 50 and climber.workers() == 45
+
+  climber.set_max_workers(10)
+  expect climber.center == 10 and climber.workers() == 10
+  pinned = busy_for(edit climber, 1)[0]
+  expect pinned.workers == 10 and pinned.reason == :no_room
+
+  climber.set_max_workers(9_223_372_036_854_775_807)
+  expect climber.center == 10 and climber.workers() == 10
+  freed = busy_for(edit climber, 1)[0]
+  expect freed.workers == 11 and freed.reason == :measuring
+}
+
+test "a center that the maximum held back climbs on with its next finding" {
+  var climber = Climber.new(Settings { ..usual, max_workers: 50 })
+  expect ending(run(edit climber, 96, rising)) == (50, :at_maximum) and climber.workers() == 50
+  climber.set_max_workers(256)
+  expect climber.workers() == 55
+  expect ending(run(edit climber, 32, rising)) == (55, :more_is_better)
+}
+
+test "a cut isn't a move to be judged, and the center stops at the new maximum" {
+  var climber = Climber.new(usual)
+  _ = run(edit climber, 64, rising)
+  climber.set_max_workers(10)
+  expect ending(run(edit climber, 32, rising)) == (10, :at_maximum)
+}
+
+test "changes that the wave doesn't reach change no advice" {
+  var changed = Climber.new(usual), plain = Climber.new(usual)
+  history = run(edit plain, 128, rising)
+  for at, expected in history {
+    expect run(edit changed, 1, rising) == [expected]
+    changed.set_max_workers([200, 256][at % 2])
+  }
+
+  expect ending(history[..96]) == (55, :more_is_better) and ending(history) == (65, :more_is_better)
+}
+
+fn shed_to_8() -> Climber {
+  var climber = Climber.new(Settings { ..usual, shed_after: 1 })
+  expect idle_for(edit climber, 20)[19].workers == 8
+  climber
+}
+
+test "shed workers are given back up to the new full count" {
+  var climber = shed_to_8()
+  climber.set_max_workers(30)
+  expect climber.center == 30 and climber.workers() == 8
+  history = busy_for(edit climber, 4)
+  expect counts(history) == [10, 20, 27, 30]
+  expect reasons(history) == [:restored, :restored, :restored, :measuring]
+}
+
+test "a cut to the shed advice, or below it, leaves nothing to give back" {
+  (max_workers, full_count) = each((9, 8), (8, 7), (2, 1))
+  var climber = shed_to_8()
+  climber.set_max_workers(max_workers)
+  expect climber.workers() == full_count
+  climber.set_max_workers(256)
+  expect climber.workers() == full_count and reasons(busy_for(edit climber, 1)) == [:measuring]
+}
+
+test "a change neither adds to the idle row nor breaks it" {
+  (max_workers, expected) = each((300, [45, 41]), (30, [27, 25]))
+  var climber = Climber.new(Settings { ..usual, shed_after: 3 })
+  _ = idle_for(edit climber, 1)
+  climber.set_max_workers(max_workers)
+  expect counts(idle_for(edit climber, 2)) == expected
+}
+
+test "a change neither adds to the restored row nor breaks it" {
+  var climber = shed_to_8()
+  for (max_workers, expected) in [(300, 10), (49, 20), (256, 45)] {
+    climber.set_max_workers(max_workers)
+    expect counts(busy_for(edit climber, 1)) == [expected]
+  }
+}
