@@ -96,8 +96,9 @@ pub data Advice {
 
 // A rise or a fall, which is judged when the round after it ends.
 internal data Move {
-  from: Int,      // Where the center stood.
-  before: Tally,  // The round that led up to it.
+  direction: Direction,  // A cut can put the center below `from`, even after a rise.
+  from: Int,             // Where the center stood. The maximum may have been cut below this since.
+  before: Tally,         // The round that led up to it.
 }
 
 pub type Climber {
@@ -113,7 +114,8 @@ pub type Climber {
   internal readonly streak: Streak = Streak.new(),
   internal readonly round: Tally = Tally.new(),
   internal readonly move: Move? = none,
-  // While a fall is in doubt, where the center stood before it.
+  // While a fall is in doubt, where the center stood before it. A cut leaves this alone, so that
+  // the count that worked is tried again once the maximum allows it.
   internal readonly doubt: Int? = none,
 }
   claim 1 <= @min_workers <= @center <= @max_workers
@@ -368,8 +370,9 @@ pub fn Climber.report(edit self, interval: Interval) -> Advice {
 
   // Past a cliff both sides of the wave are equally bad, so no reading would lead back from there.
   if @move.take() is some(move) and round.is_under_half_of(move.before) {
-    if move.from < @center {
-      @go_back(move.from)
+    if move.direction == :up {
+      // If the center was cut below where it stood, going back there would be a rise.
+      @go_back(:down, min(move.from, @center))
       return @advice(:rise_undone)
     }
 
@@ -381,7 +384,10 @@ pub fn Climber.report(edit self, interval: Interval) -> Advice {
 
   from = @center
   reason = @follow(reading)
-  if @center != from and reason != :fall_undone { @move = Move { from, before: round } }
+  if @center != from and reason != :fall_undone {
+    @move = Move { direction: if @center > from { :up } else { :down }, from, before: round }
+  }
+
   @advice(reason)
 }
 
@@ -401,12 +407,12 @@ internal spec fn Climber.has_learned_as(self, other: Climber) -> Bool {
     and @doubt == other.doubt
 }
 
-// Puts the center back where it stood before the last move.
-fn Climber.go_back(edit self, to: Int) {
+// Takes the last move back, or as much of it as a cut has left.
+fn Climber.go_back(edit self, direction: Direction, to: Int) {
   require @move is none, @doubt is none, @round.intervals == 0, @shedder.lowered is none
-  require @min_workers <= to <= @max_workers, to != @center
+  require @min_workers <= to <= @max_workers
 
-  @stride.turn_back(if to > @center { :up } else { :down }, (to - @center).abs())
+  @stride.turn_back(direction, (to - @center).abs())
   @center = to
   @forget()
 }
@@ -437,9 +443,9 @@ fn Climber.follow(edit self, reading: Reading) -> Reason {
 
   @wave.turn_over()
 
-  // Any finding ends a doubt.
-  if @doubt.take() is some(from) and direction == :up {
-    @go_back(from)
+  // Any finding ends a doubt, even if a cut has left no room to go back.
+  if @doubt.take() is some(from) and direction == :up and @center < @max_workers {
+    @go_back(:up, min(from, @max_workers))
     return :fall_undone
   }
 
@@ -465,7 +471,7 @@ fn Climber.wobble(self) -> Int { max(1, Int(i128(@center) * @wobble_percent / 10
 
 fn Climber.workers_on(self, side: Side) -> Int {
   match side {
-    :high => max(@toward(:up, @wobble()), @doubt else @center)
+    :high => max(@toward(:up, @wobble()), min(@doubt else @center, @max_workers))
     // A side with almost no workers would lose to the other, however far past the peak that was.
     :low => @toward(:down, min(@wobble(), max(1, @center / 2)))
   }

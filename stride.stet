@@ -14,10 +14,11 @@ pub fn Stride.new() -> Stride { Stride {} }
 
 // Notes that the center went back, in this direction. That's a turn, so another try goes half as
 // far as the center really went, which is less than the last stride if a bound cut that short.
+// A way back that's longer than the stride also makes up for a cut, and that part doesn't count.
 pub fn Stride.turn_back(edit self, direction: Direction, distance: Int) {
-  require distance >= 1
+  require distance >= 0
 
-  self = Stride { size: distance, direction, has_just_turned: true }
+  self = Stride { size: min(distance, @size), direction, has_just_turned: true }
 }
 
 // Returns how many workers to move by. That's at least half a wobble, so that a large pool doesn't

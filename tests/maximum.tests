@@ -140,3 +140,101 @@ test "a change neither adds to the restored row nor breaks it" {
     expect counts(busy_for(edit climber, 1)) == [expected]
   }
 }
+
+// It has just risen from 50 to 55, after averaging 5,000 jobs an interval.
+fn just_risen() -> Climber {
+  var climber = Climber.new(usual)
+  expect ending(run(edit climber, 96, rising)) == (55, :more_is_better)
+  climber
+}
+
+test "a costly rise is taken back after a cut, but never upward" {
+  (max_workers, expected) = each((52, 50), (51, 50), (50, 50), (49, 49), (20, 20))
+  var climber = just_risen()
+  _ = run(edit climber, 4, _ => 0)
+  climber.set_max_workers(max_workers)
+  expect climber.center == max_workers
+  if each(false, true) { climber.set_max_workers(256) }
+  expect ending(run(edit climber, 28, _ => 0)) == (expected, :rise_undone)
+}
+
+test "a costly rise that was cut away isn't followed by another, whatever was measured" {
+  var climber = just_risen()
+  _ = run(edit climber, 31, workers => 40 * workers)
+  climber.set_max_workers(50)
+  climber.set_max_workers(256)
+  expect ending(run(edit climber, 1, workers => 40 * workers)) == (50, :rise_undone)
+
+  history = run(edit climber, 96, rising)
+  expect history[..95].all(advice => advice.center == 50) and history[95].center == 52
+}
+
+test "the comparison after a move waits while there's no room" {
+  var climber = just_risen()
+  _ = run(edit climber, 4, _ => 0)
+  climber.set_max_workers(1)
+  expect run(edit climber, 100, _ => 1_000_000).all(advice => advice.reason == :no_room)
+  climber.set_max_workers(256)
+  expect ending(run(edit climber, 28, _ => 0)) == (1, :rise_undone)
+}
+
+fn falling(workers: Int) -> Size { 10_000 - 100 * workers }
+
+fn needs_50(workers: Int) -> Size {
+  if workers >= 50 { 5000 } else { 0 }
+}
+
+// It has just fallen from 50 to 45, after averaging 5,000 jobs an interval.
+fn just_fallen() -> Climber {
+  var climber = Climber.new(usual)
+  expect ending(run(edit climber, 96, falling)) == (45, :fewer_is_better)
+  climber
+}
+
+fn in_doubt() -> Climber {
+  var climber = just_fallen()
+  expect ending(run(edit climber, 32, needs_50)) == (45, :fall_in_doubt)
+  climber
+}
+
+test "a fall is doubted and taken back across changes" {
+  var climber = just_fallen()
+  _ = run(edit climber, 4, needs_50)
+  climber.set_max_workers(60)
+  expect ending(run(edit climber, 28, needs_50)) == (45, :fall_in_doubt)
+  _ = run(edit climber, 12, needs_50)
+  climber.set_max_workers(70)
+  expect ending(run(edit climber, 20, needs_50)) == (50, :fall_undone)
+}
+
+test "a doubt stays within a cut, and tries the old count again when that's lifted" {
+  max_workers = each(49, 47, 45, 20, 2)
+  var climber = just_fallen()
+  _ = run(edit climber, each(0, 32), needs_50)
+  climber.set_max_workers(max_workers)
+  expect counts(run(edit climber, 64, needs_50)).max() == some(max_workers)
+
+  climber.set_max_workers(256)
+  expect climber.center == min(45, max_workers)
+  expect ending(run(edit climber, 32, needs_50)) == (50, :fall_undone)
+
+  // However far back that was, the next fall is half of the one that failed.
+  expect ending(run(edit climber, 96, falling)) == (48, :fewer_is_better)
+}
+
+test "a fall is taken back only as far as the maximum" {
+  var climber = in_doubt()
+  climber.set_max_workers(47)
+  expect ending(run(edit climber, 32, rising)) == (47, :fall_undone)
+}
+
+test "with no room to go back, a finding for more ends a doubt as the first of a row" {
+  max_workers = each(45, 20)
+  var climber = in_doubt()
+  climber.set_max_workers(max_workers)
+  expect run(edit climber, 96, rising).chunks(32).map(round => ending(round))
+    == [(max_workers, :confirming), (max_workers, :confirming), (max_workers, :at_maximum)]
+
+  climber.set_max_workers(256)
+  expect counts(busy_for(edit climber, 4)).max() == some(max_workers + max_workers / 10)
+}
