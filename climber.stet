@@ -193,7 +193,11 @@ pub fn Climber.set_max_workers(edit self, max_workers: Int) fails BadSettings {
   if max_workers < @min_workers { fail :max_below_min }
 
   @max_workers = max_workers
-  @center = min(@center, max_workers)
+  if @center > max_workers {
+    @center = max_workers
+    @record.interrupt()
+  }
+
   @shedder.fit_under(@full_count())
 }
 
@@ -356,7 +360,10 @@ pub fn Climber.report(edit self, interval: Interval) -> Advice {
   // A count below the full one is on neither side of the wave, so it isn't measured either.
   is_swamped = interval.backlog > interval.completed
   if @shedder.add_waiting(@full_count(), is_swamped) { return @advice(:restored) }
-  if @min_workers == @max_workers { return @advice(:no_room) }
+  if @min_workers == @max_workers {
+    @record.interrupt()
+    return @advice(:no_room)
+  }
 
   is_round_over =
     @record.add(@wave.side(), F64(interval.completed), interval.length.float_seconds())

@@ -51,6 +51,8 @@ data Cycle {
   // Work is counted in whole units, so the contrast can be off by about one unit even if nothing
   // disturbs it. This is the square of that error.
   rounding: F64 = 0.0,
+  // Whether a new maximum took the count off the wave, in this cycle or just before it.
+  is_interrupted: Bool = false,
 }
 
 // The throughput that has been seen since the last finding.
@@ -83,6 +85,9 @@ pub fn Record.add(edit self, side: Side, completed: F64, seconds: F64) -> Bool {
 
   @beats_in_round == 0
 }
+
+// Notes that the count wasn't held between the last beat and the next, even if the wave holds it.
+pub fn Record.interrupt(edit self) { @open_cycle.is_interrupted = true }
 
 // `depth` is the wave's (high - low) / (high + low). The shortest window with a clear response
 // decides, since the workload may have changed during a longer one.
@@ -149,6 +154,10 @@ fn drift_allowance(cycles: [Cycle]) -> F64 {
 
   size = F64(cycles.size)
   change = cycles[cycles.size - 1].beats[3] - cycles[0].beats[0]
+
+  // Then the count may never have been held, so no pace is known.
+  if cycles.all(cycle => cycle.is_interrupted) { return change.abs() / size }
+
   sign = if change < 0.0 { -1.0 } else { 1.0 }
   var slowest = F64.infinity()
   for at, cycle in cycles {

@@ -130,3 +130,52 @@ test "a slope that's stronger than the drift is climbed, however long a change t
 
   expect climber.center >= 100
 }
+
+test "a slow pool that's left no room, like clockwork, isn't raised by a drift" {
+  busy_for = each(1..=4)
+  phase = each(0..busy_for)
+  to_add = each(1..=3)
+  var climber = starting_at(1), now = 0, ran = climber.workers()
+  for at in 0..1024 {
+    workers = climber.workers()
+    now += if workers > ran { 1 + to_add } else { 1 }
+    expect climber.report(Interval { completed: 10_000 + 10 * now, backlog: 1, workers }).center
+      == 1
+    ran = workers
+    if at % busy_for == phase {
+      climber.set_max_workers(1)
+      expect climber.report(Interval { completed: 1, backlog: 1, workers: 1 }).reason == :no_room
+      climber.set_max_workers(1000)
+      now += 1
+    }
+  }
+}
+
+test "a slow pool that's cut like clockwork, and stalls each time, isn't raised by a drift" {
+  busy_for = each(1..=4)
+  phase = each(0..busy_for)
+  to_add = each(1..=3)
+  var climber = starting_at(1000), now = 0, ran = climber.workers()
+  for at in 0..512 {
+    workers = climber.workers()
+    now += if workers > ran { 1 + to_add } else { 1 }
+    center = climber.center
+    expect climber.report(Interval { completed: 10_000 + 10 * now, backlog: 1, workers }).center
+      <= center
+    ran = workers
+    if at % busy_for == phase {
+      climber.set_max_workers(climber.center - 1)
+      climber.set_max_workers(1000)
+      now += 1
+    }
+  }
+}
+
+test "one cut leaves a slope that's weaker than the drift as clear as it was" {
+  var climber = starting_at(50)
+  history = run(edit climber, 16, (at, workers) => F64(10_000 + 1000 * at + 10 * workers))
+  climber.set_max_workers(49)
+  climber.set_max_workers(1000)
+  later = run(edit climber, 80, (at, workers) => F64(26_000 + 1000 * at + 10 * workers))
+  expect history[15].center == 50 and later[79].reason == :more_is_better
+}
