@@ -20,6 +20,7 @@
 ## Other rules that a user would notice
 - The maximum can be changed between any two reports, to any count from the minimum up. That takes effect at once, and cuts a center that's above it. It isn't a report or a move, and all else carries on.
 - A cut that brings the full count down to a shed advice, or below it, ends the shedding so far. The advice is then the full count, and rises with it if the maximum is raised.
+- A row of `shed_after` idle intervals starts again even at the minimum, where it sheds nothing. That shows only if a raised maximum then lifts the advice.
 - Except to take a move back, or for a cut, the center moves only after three like findings in a row, so a first move or a turn takes at least 96 intervals. Along a slope it can then move every 32.
 - A measurement that's lost in noise isn't a finding, and doesn't break the row unless it leans the opposite way to `more_is_better` or `fewer_is_better`. The row then starts over.
 - The allowance for a drift works both ways, so a drift alone doesn't give `fewer_is_better` either. A drifting plateau can still be shrunk by `no_gain`.

@@ -114,6 +114,24 @@ test "a shed_after below one is refused, after the other checks" {
   expect Climber.new(Settings { ..bad, wobble_percent: 0 }) fails :wobble_out_of_range
 }
 
+test "a maximum that's refused, or that's no change, leaves no trace" {
+  var climber = Climber.new(Settings { min_workers: 10, max_workers: 55, start: 50, shed_after: 2 })
+  for _ in 0..each(0, 1, 100) { _ = climber.report_busy(100 * climber.workers()) }
+  for _ in 0..each(0, 3) {
+    _ = climber.report(Interval { completed: 0, backlog: 0, workers: climber.workers() })
+  }
+
+  var untouched = copy climber
+  expect climber.set_max_workers(9) fails :max_below_min
+  climber.set_max_workers(55)
+  expect climber.max_workers == 55 and climber.workers() == untouched.workers()
+  for at in 0..200 {
+    workers = untouched.workers()
+    interval = Interval { completed: 100 * workers, backlog: if at < 2 { 0 } else { 1 }, workers }
+    expect climber.report(interval) == untouched.report(interval)
+  }
+}
+
 expect "{BadSettings.min_below_one}" == "min_workers must be at least 1"
 expect "{BadSettings.max_below_min}" == "max_workers must be at least min_workers"
 expect "{BadSettings.start_out_of_bounds}" == "start must be from min_workers to max_workers"

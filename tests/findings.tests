@@ -17,14 +17,17 @@ fn in_the_middle() -> Climber {
 }
 
 // A bound cuts one side of the wave short, so the center itself may be either side.
-fn is_high(workers: Int, center: Int) -> Bool { workers > center or workers == 80 }
+fn is_high(workers: Int, center: Int, max_workers: Int) -> Bool {
+  workers > center or workers == max_workers
+}
 
 // Returns the advice that ends the round.
 fn run_round(edit climber: Climber, round: Round, usual_jobs: Int = 10_000) -> Advice {
   center = climber.center
+  max_workers = climber.max_workers
   history = run(edit climber, 32, (at, workers) => {
     extra = round.extra_in_each + if at < 2 { round.extra_in_one } else { 0 }
-    F64(if is_high(workers, center) { usual_jobs + extra } else { usual_jobs })
+    F64(if is_high(workers, center, max_workers) { usual_jobs + extra } else { usual_jobs })
   })
 
   expect history[..31].all(advice => advice.reason == :measuring and advice.center == center)
@@ -69,7 +72,7 @@ data Model {
   is_in_doubt: Bool = false,
 }
 
-fn Model.reason_for(edit self, round: Round, center: Int) -> Reason {
+fn Model.reason_for(edit self, round: Round, center: Int, max_workers: Int) -> Reason {
   finding: Finding = match round {
     :clear_up => :more
     :clear_down => :fewer
@@ -90,11 +93,14 @@ fn Model.reason_for(edit self, round: Round, center: Int) -> Reason {
   }
 
   @leans.clear()
-  if replace(edit @is_in_doubt, false) and finding == :more { return :fall_undone }
+  if replace(edit @is_in_doubt, false) and finding == :more and center < max_workers {
+    return :fall_undone
+  }
+
   @findings.push(finding)
   if @findings.last_items(3) != [finding, finding, finding] { return :confirming }
   match finding {
-    :more => if center == 80 { :at_maximum } else { :more_is_better }
+    :more => if center == max_workers { :at_maximum } else { :more_is_better }
     :fewer => if center == 30 { :at_minimum } else { :fewer_is_better }
     :no_gain => if center == 30 { :at_minimum } else { :no_gain }
   }
@@ -104,14 +110,18 @@ fn Model.reason_for(edit self, round: Round, center: Int) -> Reason {
 data Stretch { round: Round, times: Times, is_slow: Bool = false }
 type Times = Int where 1 <= it <= 48
 type Stretches = List<Stretch> where it.size <= 10
+type Maximum = Int where 31 <= it <= 80
 
-fn expect_as_modeled(stretches: [Stretch]) {
+// Each of `maxima` is set before the stretch that has its position.
+fn expect_as_modeled(stretches: [Stretch], maxima: [Maximum] = []) {
   var climber = in_the_middle(), model = Model {}
   var has_risen_at_full_speed = false, has_fallen_at_full_speed = false
-  for Stretch { round, times, is_slow } in stretches {
+  for at, Stretch { round, times, is_slow } in stretches {
+    if maxima.get(at) is some(changed) { climber.set_max_workers(changed) }
+    max_workers = climber.max_workers
     for _ in 0..times {
       center = climber.center
-      began_high = is_high(climber.workers(), center)
+      began_high = is_high(climber.workers(), center, max_workers)
       advice = run_round(edit climber, round, usual_jobs: if is_slow { 1000 } else { 10_000 })
       if has_risen_at_full_speed and is_slow {
         expect advice.reason == :rise_undone
@@ -120,13 +130,13 @@ fn expect_as_modeled(stretches: [Stretch]) {
         expect advice.reason == :fall_in_doubt
         model = Model { is_in_doubt: true }
       } else {
-        expect advice.reason == model.reason_for(round, center)
+        expect advice.reason == model.reason_for(round, center, max_workers)
       }
 
       expect (advice.confidence > 0.5) == (round is :clear_up | :clear_down)
 
       // The wave turns over after each finding, and at no other time.
-      expect (is_high(advice.workers, advice.center) == began_high)
+      expect (is_high(advice.workers, advice.center, max_workers) == began_high)
         == (advice.reason is :lost_in_noise | :rise_undone | :fall_in_doubt)
       has_risen_at_full_speed = advice.reason is :more_is_better and not is_slow
       has_fallen_at_full_speed = advice.reason is :fewer_is_better | :no_gain and not is_slow
@@ -136,6 +146,24 @@ fn expect_as_modeled(stretches: [Stretch]) {
 
 test "any stretches of rounds get the reasons that a plain model gives" (stretches: Stretches) {
   expect_as_modeled(stretches)
+}
+
+test "so do any stretches with a new maximum before each" (
+  stretches: Stretches,
+  maxima: [Maximum; 10],
+) {
+  expect_as_modeled(stretches, maxima)
+}
+
+test "so does any move that's judged and followed up under changing maxima" {
+  stretches = [
+    Stretch { round: each(Round.clear_up, Round.clear_down), times: 3 },
+    Stretch { round: each(Round.clear_up, Round.level), times: 1, is_slow: each(false, true) },
+    Stretch { round: each(Round.all), times: 1 },
+    Stretch { round: each(Round.all), times: 3 },
+  ]
+
+  expect_as_modeled(stretches, [80, each(80, 52, 50, 47, 40), each(80, 47, 45), 80])
 }
 
 test "any five rounds get the reasons that the model gives" {

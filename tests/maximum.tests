@@ -133,6 +133,15 @@ test "a change neither adds to the idle row nor breaks it" {
   expect counts(idle_for(edit climber, 2)) == expected
 }
 
+test "an idle row that ends at the minimum starts again, though it shed nothing" {
+  var climber = Climber.new(Settings { ..usual, shed_after: 3 })
+  _ = busy_for(edit climber, 1)
+  climber.set_max_workers(1)
+  expect counts(idle_for(edit climber, 4)) == [1, 1, 1, 1]
+  climber.set_max_workers(256)
+  expect counts(idle_for(edit climber, 2)) == [2, 1]
+}
+
 test "a change neither adds to the restored row nor breaks it" {
   var climber = shed_to_8()
   for (max_workers, expected) in [(300, 10), (49, 20), (256, 45)] {
