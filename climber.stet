@@ -123,11 +123,15 @@ pub type Climber {
   claim 0.0 <= @confidence <= 1.0
   claim @round.intervals == @record.beats_in_round
   claim if @move is some(move) {
-    @min_workers <= move.from <= @max_workers
-      and 1 <= (@center - move.from).abs() <= max(1, move.from / 2)
+    @min_workers <= move.from
+      and if move.direction is :up {
+        @center - move.from <= max(1, move.from / 2)
+      } else {
+        @center < move.from
+      }
   }
   claim if @doubt is some(from) {
-    @center < from <= @max_workers and @move is none and @streak.findings.is_empty()
+    @center < from and @move is none and @streak.findings.is_empty()
   }
   claim if @shedder.lowered is some(workers) { @min_workers <= workers < @full_count() }
 
@@ -175,11 +179,11 @@ internal fn Climber.full_count(self) -> Int {
   claim @min_workers <= result <= @max_workers
 
   // It's one wobble from the center on the wave's side, unless a bound or half of the center comes
-  // first. In a doubt, the high side reaches at least the old center.
+  // first. In a doubt, the high side reaches at least the old center, or else the maximum.
   spec wobble = max(1, @center * @wobble_percent / 100)
 
   claim if @wave.side() is :high {
-    result == max(min(@center + wobble, @max_workers), @doubt else @center)
+    result == min(max(@center + wobble, @doubt else @center), @max_workers)
   } else {
     result == max(max(@center - wobble, (@center + 1) / 2), @min_workers)
   }
@@ -190,15 +194,51 @@ internal fn Climber.full_count(self) -> Int {
 // Changes the maximum at once, so ask `workers()` for the count to run next. A center that's above
 // it is cut, and has to climb again if the maximum is raised. All else carries on.
 pub fn Climber.set_max_workers(edit self, max_workers: Int) fails BadSettings {
+  claim if max_workers < old @min_workers { fails :max_below_min } else { succeeds }
+  claim if fails or max_workers == old @max_workers { identical(self, old self) }
+  claim if succeeds {
+    @max_workers == max_workers and @center == min(old @center, max_workers)
+  }
+
+  claim @center <= old @center
+
+  // All that was learned carries on. The measurements only note that the center was cut.
+  claim identical(self, Climber {
+    ..old self,
+    max_workers: @max_workers,
+    center: @center,
+    record: @record,
+    shedder: @shedder,
+  })
+
+  claim @record.has_measured_as(old @record)
+  claim if @center == old @center { identical(@record, old @record) }
+
+  // So does the shedding, as long as its advice is below the full count.
+  spec advised = (old self).workers()
+  spec was_shed = advised < (old self).full_count()
+
+  claim @workers() == if was_shed { min(advised, @full_count()) } else { @full_count() }
+  claim @shedder.shed_after == old @shedder.shed_after
+    and @shedder.idle_row == old @shedder.idle_row
+  claim @shedder.restored_row
+    == if @workers() < @full_count() { old @shedder.restored_row } else { 0 }
+
+  // A lower maximum never asks for more workers, and a higher one never for fewer.
+  claim if max_workers <= old @max_workers { @workers() <= advised } else { @workers() >= advised }
+
   if max_workers < @min_workers { fail :max_below_min }
 
+  // A shed advice must be below the full count, so it's set aside until the new one is known.
+  var shedder = replace(edit @shedder, Shedder.new(none))
   @max_workers = max_workers
   if @center > max_workers {
     @center = max_workers
     @record.interrupt()
   }
 
-  @shedder.fit_under(@full_count())
+  shedder.fit_under(@full_count())
+  @shedder = shedder
 }
 
 // Takes in one interval, and says how many workers to run in the next.
@@ -269,7 +309,13 @@ pub fn Climber.report(edit self, interval: Interval) -> Advice {
   // The center rises only on a clear response, and the reason says which way it went.
   claim if @center > old @center { result.confidence > 0.5 }
   claim (@center > old @center) == (result.reason is :more_is_better | :fall_undone)
-  claim (@center < old @center) == (result.reason is :fewer_is_better | :no_gain | :rise_undone)
+
+  // Taking a rise back goes to where the center stood, unless a cut has already gone that far.
+  claim if result.reason is :rise_undone {
+    old @move is some(rise) and @center == min(rise.from, old @center)
+  } else {
+    (@center < old @center) == (result.reason is :fewer_is_better | :no_gain)
+  }
 
   // A finding comes only at the end of a round. It's added to the earlier ones, and the next is
   // measured afresh, with the wave turned over.
@@ -310,7 +356,7 @@ pub fn Climber.report(edit self, interval: Interval) -> Advice {
   }
 
   // A doubt begins with `fall_in_doubt`, and lasts until the next finding. If that one isn't
-  // for more workers, it's the first of a new row.
+  // for more workers, or a cut has left no room for more, it's the first of a new row.
   spec was_in_doubt = old @doubt is not none
 
   claim if result.reason is :fall_in_doubt {
@@ -324,15 +370,15 @@ pub fn Climber.report(edit self, interval: Interval) -> Advice {
   claim if was_in_doubt and is_finding {
     result.reason is :confirming
       and @streak.findings.size == 1
-      and @streak.finding != :more_is_better
+      and (@streak.finding != :more_is_better or @center == @max_workers)
   }
 
   claim if result.reason is :fall_undone { @wave.is_upright != old @wave.is_upright }
 
   // One move, even one that takes a rise back, is at most half of the center, or one worker.
-  // Taking a fall back goes to where the center stood, however far that is.
+  // Taking a fall back goes to where the center stood, however far that is, or else to the maximum.
   claim if result.reason is :fall_undone {
-    old @doubt is some(stood) and @center == stood
+    old @doubt is some(stood) and @center == min(stood, @max_workers)
   } else {
     (@center - old @center).abs() <= max(1, old @center / 2)
   }
@@ -435,7 +481,10 @@ fn Climber.forget(edit self) {
 fn Climber.follow(edit self, reading: Reading) -> Reason {
   require @move is none, @round.intervals == 0, @shedder.lowered is none
 
-  claim (result is :fall_undone) == (old @doubt is not none and reading.finding is :more_is_better)
+  claim (result is :fall_undone)
+    == (old @doubt is not none
+      and reading.finding is :more_is_better
+      and old @center < @max_workers)
 
   direction: Direction = match reading.finding {
     :unclear => {

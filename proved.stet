@@ -106,6 +106,7 @@ pub fn judges_costly_moves(
     climber.round.intervals == 0
       and climber.move is some(move)
       and move.from == from
+      and (move.direction is :up) == (reason is :more_is_better)
       and move.before.work == work(before)
       and move.before.micros == micros(before)
   }
@@ -131,7 +132,8 @@ pub fn judges_costly_moves(
   )
 }
 
-// However long a doubt lasts, the wave reaches the old center in every four counted intervals.
+// However long a doubt lasts, the wave reaches the old center in every four counted intervals, or
+// the maximum if that was cut below it.
 pub fn retries_old_count(edit climber: Climber, intervals: [Interval; 4]) -> Bool {
   require is_at_full_count(climber)
 
@@ -139,12 +141,37 @@ pub fn retries_old_count(edit climber: Climber, intervals: [Interval; 4]) -> Boo
 
   from = climber.doubt else return true
   for interval in intervals {
-    if climber.workers() >= from { return true }
+    if climber.workers() >= min(from, climber.max_workers) { return true }
     _ = count(edit climber, interval)
     if climber.doubt is none { return true }
   }
 
   false
+}
+
+// While the maximum is never changed, it's never in the way of going back, and the center falls
+// just when the reason says so.
+pub fn goes_all_the_way_back(settings: Settings, intervals: [Interval]) -> Bool {
+  claim result
+
+  // Settings that are refused have no history.
+  var climber = Climber.new(settings) catch _ { return true }
+  for interval in intervals {
+    invariant (climber.doubt else climber.center) <= climber.max_workers
+    invariant if climber.move is some(move) {
+      move.from <= climber.max_workers and (move.direction is :up) == (move.from < climber.center)
+    }
+
+    center = climber.center
+    advice = climber.report(interval)
+    if (advice.center < center) != (advice.reason is :fewer_is_better | :no_gain | :rise_undone) {
+      return false
+    }
+
+    if climber.doubt is some(from) and from > climber.max_workers { return false }
+  }
+
+  true
 }
 
 // The center stays where it started for the first 95 counted intervals.
@@ -222,8 +249,8 @@ fn count(edit climber: Climber, interval: Interval) -> Advice {
         and old climber.move is some(move)
         and 2 * (old climber.round.work + interval.completed) * move.before.micros
           < move.before.work * (old climber.round.micros + interval.length.micros()) {
-      if move.from < old climber.center {
-        result.reason is :rise_undone and result.center == move.from
+      if move.direction is :up {
+        result.reason is :rise_undone and result.center == min(move.from, old climber.center)
       } else {
         result.reason is :fall_in_doubt
       }

@@ -68,6 +68,16 @@ pub spec fn Record.is_empty(self) -> Bool {
   @cycles.is_empty() and identical(@open_cycle, Cycle {}) and @beats_in_round == 0
 }
 
+// Whether the two are alike in everything but a note that the open cycle was interrupted.
+pub spec fn Record.has_measured_as(self, other: Record) -> Bool {
+  identical(@cycles, other.cycles)
+    and identical(@open_cycle, Cycle {
+      ..other.open_cycle,
+      is_interrupted: @open_cycle.is_interrupted,
+    })
+    and @beats_in_round == other.beats_in_round
+}
+
 // Adds one beat of the wave. Returns true if that completes a round.
 pub fn Record.add(edit self, side: Side, completed: F64, seconds: F64) -> Bool {
   throughput = completed / seconds
