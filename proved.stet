@@ -1,6 +1,10 @@
 // Laws about a whole history of reports. This file is only here for its proofs.
 import ./climber { Advice, Climber, Interval, Settings }
 import ./response { Finding }
+import ./tally { Tally }
+
+// What a user can do next. A change gives a new maximum, which may be refused.
+pub type Step = report(Interval) | change(Int)
 
 // Whatever is reported, no advice ever leaves the bounds that the user gave.
 pub fn advise_all(edit climber: Climber, intervals: [Interval]) -> List<Advice> {
@@ -12,6 +16,31 @@ pub fn advise_all(edit climber: Climber, intervals: [Interval]) -> List<Advice> 
   var history = List<Advice>()
   for interval in intervals { history.push(climber.report(interval)) }
   history
+}
+
+// However the maximum changes, the count never passes the latest one that was accepted.
+pub fn keeps_to_latest_maximum(edit climber: Climber, steps: [Step]) -> Bool {
+  claim result
+
+  least = climber.min_workers
+  var most = climber.max_workers
+  for step in steps {
+    invariant climber.min_workers == least and climber.max_workers == most
+
+    match step {
+      :change(max_workers) => {
+        change(edit climber, max_workers)
+        if max_workers >= least { most = max_workers }
+      }
+      :report(interval) => if not (least <= climber.report(interval).workers <= most) {
+        return false
+      }
+    }
+
+    if not (least <= climber.workers() <= most) { return false }
+  }
+
+  true
 }
 
 // However long a pool is idle, and whatever it completes meanwhile, it gets no more workers, and
@@ -27,53 +56,81 @@ pub fn idle_through(edit climber: Climber, intervals: [Interval]) {
 }
 
 // Shedding never changes what's learned. A climber without the setting, which is told only of the
-// counted intervals, gives just the same advice for each. In between it has the same center, and
-// what it advises is the full count.
-pub fn learns_the_same(settings: Settings, intervals: [Interval]) -> Bool {
+// counted intervals and the changes, gives just the same advice for each. In between it has the
+// same center, and what it advises is the full count.
+pub fn learns_the_same(settings: Settings, steps: [Step]) -> Bool {
   claim result
 
   // Settings that are refused have no history.
   var climber = Climber.new(settings) catch _ { return true }
   var plain = Climber.new(Settings { ..settings, shed_after: none }) catch _ { return false }
-  for interval in intervals {
+  for step in steps {
     invariant climber.has_learned_as(plain) and plain.shedder.shed_after is none
 
-    is_counted = interval.backlog > 0 and interval.workers == climber.workers() == plain.workers()
-    advice = climber.report(interval)
-    if is_counted and advice != plain.report(interval) { return false }
-    if advice.center != plain.center or climber.full_count() != plain.workers() { return false }
+    match step {
+      :change(max_workers) => {
+        change(edit climber, max_workers)
+        change(edit plain, max_workers)
+        prove climber.has_learned_as(plain)
+      }
+      :report(interval) => {
+        is_counted =
+          interval.backlog > 0 and interval.workers == climber.workers() == plain.workers()
+        advice = climber.report(interval)
+        if is_counted and advice != plain.report(interval) { return false }
+        if advice.center != plain.center { return false }
+        prove climber.has_learned_as(plain) by {
+          cases is_counted
+          cases advice.reason
+        }
+      }
+    }
+
+    if climber.center != plain.center or climber.full_count() != plain.workers() { return false }
   }
 
   true
 }
 
 // Once work has waited for three applied intervals in a row, the advice is the full count, however
-// many unapplied ones came between them.
-pub fn gives_back_in_three(edit climber: Climber, intervals: [Interval]) -> Bool {
+// many unapplied ones or changes came between them.
+pub fn gives_back_in_three(edit climber: Climber, steps: [Step]) -> Bool {
   claim result
 
   var waited = 0
-  for interval in intervals {
+  for step in steps {
     invariant is_at_full_count(climber) or climber.shedder.restored_row >= waited
 
-    if interval.workers == climber.workers() {
-      waited = if interval.backlog > 0 { min(waited + 1, 3) } else { 0 }
+    advised = match step {
+      :change(max_workers) => {
+        change(edit climber, max_workers)
+        climber.workers()
+      }
+      :report(interval) => {
+        if interval.workers == climber.workers() {
+          waited = if interval.backlog > 0 { min(waited + 1, 3) } else { 0 }
+        }
+
+        climber.report(interval).workers
+      }
     }
 
-    advice = climber.report(interval)
-    if waited == 3 and advice.workers != climber.full_count() { return false }
+    if waited == 3 and advised != climber.full_count() { return false }
   }
 
   true
 }
 
-// The center doesn't creep up in a history that has no confident advice.
-pub fn is_ever_confident(edit climber: Climber, intervals: [Interval]) -> Bool {
+// The center doesn't creep up in a history that has no confident advice, whatever the maximum does.
+pub fn is_ever_confident(edit climber: Climber, steps: [Step]) -> Bool {
   claim result or climber.center <= old climber.center
 
   var was_confident = false
-  for interval in intervals {
-    if climber.report(interval).confidence > 0.5 { was_confident = true }
+  for step in steps {
+    match step {
+      :change(max_workers) => change(edit climber, max_workers)
+      :report(interval) => if climber.report(interval).confidence > 0.5 { was_confident = true }
+    }
   }
 
   was_confident
@@ -130,6 +187,48 @@ pub fn judges_costly_moves(
       last.reason is :fall_in_doubt and last.center == to and climber.doubt == some(from)
     }
   )
+}
+
+// Whatever comes between them, it's the 32 counted intervals after a move that judge it. No change
+// makes a rise look like a fall, or has one taken back upward.
+pub fn judges_across_changes(edit climber: Climber, first: Interval, later: [Step]) -> Bool {
+  claim result
+
+  from = climber.center
+  reason = climber.report(first).reason
+  if reason is not :more_is_better | :fewer_is_better | :no_gain { return true }
+
+  move = copy climber.move else return false
+  var after = Tally.new()
+  for step in later {
+    invariant identical(climber.move, some(move)) and identical(climber.round, after)
+
+    match step {
+      :change(max_workers) => change(edit climber, max_workers)
+      :report(interval) => {
+        is_counted = interval.backlog > 0
+          and interval.workers == climber.workers() == climber.full_count()
+          and climber.min_workers < climber.max_workers
+        if is_counted { after.add(interval.completed, interval.length) }
+        center = climber.center
+        advice = climber.report(interval)
+        if after.intervals == 32 and after.is_under_half_of(move.before) {
+          return if reason is :more_is_better {
+            advice.reason is :rise_undone and advice.center == min(from, center)
+          } else {
+            advice.reason is :fall_in_doubt
+              and advice.center == center
+              and climber.doubt == some(from)
+          }
+        }
+
+        if advice.reason is :rise_undone | :fall_in_doubt { return false }
+        if after.intervals == 32 { return true }
+      }
+    }
+  }
+
+  true
 }
 
 // However long a doubt lasts, the wave reaches the old center in every four counted intervals, or
@@ -241,6 +340,11 @@ spec fn micros(intervals: [Interval]) -> Int { intervals.sum(interval => interva
 
 // No interval is counted while workers are shed.
 fn is_at_full_count(climber: Climber) -> Bool { climber.shedder.lowered is none }
+
+// Asks for a new maximum, and goes on if it's refused.
+fn change(edit climber: Climber, max_workers: Int) {
+  climber.set_max_workers(max_workers) catch _ {}
+}
 
 // Reports an interval that ran as advised, and had work waiting. At the full count, it's counted.
 fn count(edit climber: Climber, interval: Interval) -> Advice {
