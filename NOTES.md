@@ -18,14 +18,12 @@
 12. A change of the maximum never raises the center.
 
 ## Other rules that a user would notice
-- The maximum can be changed between any two reports, to any count from the minimum up. That takes effect at once, and cuts a center that's above it. It isn't a report or a move, and all else carries on.
-- A cut that brings the full count down to a shed advice, or below it, ends the shedding so far. The advice is then the full count, and rises with it if the maximum is raised.
 - A row of `shed_after` idle intervals starts again even at the minimum, where it sheds nothing. That shows only if a raised maximum then lifts the advice.
 - Except to take a move back, or for a cut, the center moves only after three like findings in a row, so a first move or a turn takes at least 96 intervals. Along a slope it can then move every 32.
 - A measurement that's lost in noise isn't a finding, and doesn't break the row unless it leans the opposite way to `more_is_better` or `fewer_is_better`. The row then starts over.
 - The allowance for a drift works both ways, so a drift alone doesn't give `fewer_is_better` either. A drifting plateau can still be shrunk by `no_gain`.
 - `no_gain` needs throughput that doesn't follow the wave's rhythm, even late. So a pool whose response is one interval late keeps its workers, and so does one with a clear background load in that rhythm.
-- One move is at least one worker, and at most half of the center. A center of 1 can rise to 2, and `fall_undone` can double the center.
+- One move is at least one worker, and at most half of the center. A center of 1 can rise to 2, and `fall_undone` can double the center, or do more after a cut.
 - Taking a rise or a fall back counts as a turn, so each new try goes at most half as far as that move really went, down to half a wobble or one worker.
 - With `rise_undone` or `fall_in_doubt`, the confidence is still that of the latest measurement, which has no say in it.
 - The wave turns over after `fall_undone`, as after any finding, and not after `rise_undone` or `fall_in_doubt`.

@@ -31,7 +31,7 @@ fn main() {
 ## What you give it
 | `Settings` | |
 |-|-|
-| `min_workers`, `max_workers` | The bounds. The minimum is at least 1. |
+| `min_workers`, `max_workers` | The bounds. The minimum is at least 1. You can [change the maximum](#changing-the-maximum) later. |
 | `start` | The first center, which is `min_workers` if you leave it out. |
 | `wobble_percent` | How far the wave goes to each side, from 1 to 100. It's 10 by default, and at least one worker. The low side stops at half of the center. A wider wave is heard through more noise, and costs more throughput. |
 | `shed_after` | How many idle intervals in a row shed a tenth of the workers. It's at least 1. If you leave it out, none are shed. See [Shedding spare workers](#shedding-spare-workers). |
@@ -57,9 +57,9 @@ Two things can mislead it, which the reports can't settle and no setting cures.
 | `more_is_better` | Rose. |
 | `fewer_is_better` | Fell. |
 | `no_gain` | Fell, since long, quiet measurements showed that more workers add nothing. |
-| `rise_undone` | Went back to where it stood before the last rise, which cost more than half of the throughput. |
-| `fall_in_doubt` | Stayed, after a fall that cost more than half of the throughput. The wave now reaches the old count. |
-| `fall_undone` | Went back to where it stood before that fall, since the old count was clearly better. |
+| `rise_undone` | Went back to where it stood before the last rise, which cost more than half of the throughput. If a lower maximum had already cut it that far, it stayed. |
+| `fall_in_doubt` | Stayed, after a fall that cost more than half of the throughput. The wave now reaches the old count, if the maximum allows. |
+| `fall_undone` | Went back to where it stood before that fall, or as near as the maximum allows, since more workers were clearly better. |
 | `measuring` | Stayed. A measurement is made every 32 intervals, from up to the last 512. |
 | `confirming` | Stayed, while a finding is checked with the wave turned upside down. |
 | `lost_in_noise` | Stayed. This is also the usual answer at the peak, where there's no slope to hear. |
@@ -68,6 +68,37 @@ Two things can mislead it, which the reports can't settle and no setting cures.
 | `shed`, `restored` | Stayed. The interval was left out, and the count was lowered or raised again. These come only with `shed_after`. |
 
 On a simulated smooth peak at 4 to 400 workers, with 5% noise in each interval, it took about 500 intervals to get within a tenth of the best throughput, and then averaged 97% to 99% of it. With 20% noise that took a few thousand intervals, and with 40% it often never got there. Longer intervals or a wider wave help then.
+
+## Changing the maximum
+Call `set_max_workers` between any two reports, as often as you like, and what was learned is kept. It takes any count from `min_workers` up. For a lower one it fails with `max_below_min`, and changes nothing.
+
+```stet
+import pools/climber { Climber, Interval, Settings }
+
+fn main() {
+  var climber = Climber.new(Settings { min_workers: 1, max_workers: 64, start: 50 })
+  for at in 1..=600 {
+    if at == 201 { climber.set_max_workers(20) }   // The database fails over.
+    if at == 301 { climber.set_max_workers(256) }  // It's back, on a larger machine.
+    workers = climber.workers()                    // Ask again after a change.
+    advice = climber.report(Interval { completed: 100 * workers, backlog: 50, workers })
+    if at % 50 == 0 { Console.print("{at}: the center is {advice.center}") }
+  }
+}
+```
+
+The failover cuts this center from 64 to 20. It's still 20 fifty intervals after the raise, and has climbed to 256 two hundred after that.
+
+The change takes effect at once. `workers()` gives the new count, and the next interval is applied only if it ran that count. The wave's high side, `at_maximum` and `no_room` go by the new maximum.
+
+**A center that's above the new maximum is cut down to it, and has to climb again.** Raising the maximum doesn't put it back, however short the cut was.
+
+A change isn't a report. It has no reason, isn't counted, neither adds to a row nor breaks one, and isn't judged as a move is. The confidence, the wave's place, the measurements and the findings carry on. So do these, within the new maximum:
+- **The comparison after a move.** It can't tell what a cut cost from what the move did, so a deep cut just after a move can give `rise_undone` or `fall_in_doubt`. `rise_undone` never raises the center. If that's already at or below where it stood, it stays, and the findings and measurements are still forgotten.
+- **A doubt.** The wave's high side and `fall_undone` stop at the maximum. If you raise it while the doubt lasts, the old count is tried again, and one finding for more takes the center all the way there, even from a cut. If the center is at the maximum, such a finding is just the first of a new row. The first finding ends the doubt even if the old count was out of reach, and that count then isn't tried again.
+- **The shedding.** A shed advice stays while it's below the new full count. Otherwise the advice is the full count, and nothing is left to give back.
+
+While the maximum equals the minimum, an interval with a backlog gets `no_room`, and isn't counted.
 
 ## Shedding spare workers
 A pool that keeps up with its work has no backlog, so its advice never changes, however many workers it has to spare. Set `shed_after` to have them shed, and given back when work waits.
@@ -152,24 +183,27 @@ The center is back 64 counted intervals after the fall at the soonest, and the l
 ## A workload that drifts
 A steady drift alone doesn't raise the center, however long your pool takes to add or drop workers. The time that a change takes isn't measured, so a response has to beat whatever part of the drift could have come during the changes, as well as the noise.
 
-That part is at most what throughput drifts in one cycle of the wave, unapplied intervals included. It's next to nothing in a prompt pool with no noise. A slope that's weaker may be lost in noise until the drift ends, and a wider wave helps then.
+That part is at most what throughput drifts in one cycle of the wave, unapplied intervals included. It's next to nothing in a prompt pool with no noise. A slope that's weaker may be lost in noise until the drift ends, and a wider wave helps then. If every cycle that's measured had a cut of the center or a `no_room` interval, a response has to beat the cycle's whole drift, even in a prompt pool.
 
 **One pattern defeats this:** a pool that's slow to change, and that's also idle after every second counted interval, like clockwork. Its counted intervals can't be told from those of a prompt pool with a real slope, so a drift can raise its center, with or without `shed_after`. Another interval length gets around it.
 
 ## How sure it is
-**Proved,** for every history of reports:
-- The recommended count is from your minimum to the full count, and without `shed_after` it's the full count. That is within your bounds. It's one wobble above or below the center, as the wave says, unless a bound or half of the center comes first. In a doubt, the high side is at least the old center.
+**Proved,** for every history of reports and changes of the maximum:
+- A change is refused just when it's below the minimum. One that's refused, or that gives the maximum that you have, changes nothing.
+- A change never raises the center, and lowers it only to the new maximum. The confidence, the wave's place, what was measured, the findings, the comparison after a move, any doubt and the idle row are kept. A shed advice and its `restored` row are kept while it's below the new full count.
+- The recommended count is from your minimum to the full count, and without `shed_after` it's the full count. That is within your bounds, as you last set them. It's one wobble above or below the center, as the wave says, unless a bound or half of the center comes first. In a doubt, the high side is at least the old center, or else the maximum.
 - An interval in which the advice wasn't applied changes nothing. Without `shed_after`, nor does one with no backlog.
 - An idle interval never raises the advice, and never moves the center, then or later.
 - Workers are shed and given back just when the rules above say, and by just that many. When work has waited for three applied intervals in a row, the advice is the full count.
-- Shedding never changes what's learned. The counted intervals of any history get exactly the advice that they'd get by themselves, without the setting.
-- The confidence is from 0 to 1. The center rises only with a confidence above one half, and so never with `lost_in_noise`. The reason always says which way it moved.
+- Shedding never changes what's learned. The counted intervals of any history get exactly the advice that they'd get by themselves, with the same changes and without the setting.
+- The confidence is from 0 to 1. The center rises only with a confidence above one half, and so never with `lost_in_noise`. The reason always says which way a report moved it, except that `rise_undone` leaves a center that was already cut that far.
 - Except to take a move back, the center moves exactly when a measurement gives the third like finding in a row and no bound is in the way. A clear measurement is always a finding, unless it ends a move that cost more than half of the throughput. After each finding the wave turns over, and measuring starts afresh.
-- So the center stays put for the first 95 counted intervals. For 95 after a move it goes the other way only to take one back, and for 95 after going back it doesn't move.
-- One move is at most half of the center, except that a center of 1 can rise to 2, and `fall_undone` goes all the way back.
-- In any 64 counted intervals in a row, the last gets `rise_undone` exactly when the 32nd got `more_is_better` and throughput then fell to less than half. The center is then back where it stood before that rise. All findings and measurements are forgotten.
+- So, as long as the maximum isn't changed, the center stays put for the first 95 counted intervals. For 95 after a move it goes the other way only to take one back, and for 95 after going back it doesn't move.
+- One move is at most half of the center, except that a center of 1 can rise to 2, and `fall_undone` goes all the way back, or to the maximum. A cut isn't a move.
+- In any 64 counted intervals in a row with no change between them, the last gets `rise_undone` exactly when the 32nd got `more_is_better` and throughput then fell to less than half. The center is then back where it stood before that rise. All findings and measurements are forgotten.
 - Likewise, the last gets `fall_in_doubt` exactly when the 32nd got `fewer_is_better` or `no_gain` and throughput then fell to less than half. The center stays, and all findings and measurements are forgotten.
-- The doubt lasts exactly until the next finding, and meanwhile at least one in every four counted intervals runs the old count or more. That finding gives `fall_undone` exactly when it's for more workers, and the center is then back where it stood. Any other is the first of a new row.
+- Changes after a move don't alter when or how it's judged, except that `rise_undone` never raises a center that was cut.
+- The doubt lasts exactly until the next finding. Meanwhile, of any four counted intervals with no change between them, at least one runs the old count or more, or else the maximum. That finding gives `fall_undone` exactly when it's for more workers and the center is below the maximum. The center is then back where it stood, or at the maximum if that's lower. Any other is the first of a new row.
 - `Climber.new` refuses just the settings that are out of range, and no call panics.
 
 **The proofs stop at the measurement.** They say what's done with a finding and its confidence, and not that either is right about your pool.
@@ -177,7 +211,7 @@ That part is at most what throughput drifts in one cycle of the wave, unapplied 
 **Only tested:**
 - What a measurement finds, and that the confidence tells a response from noise. The margins are checked against Student's t. Chance can still imitate a response, though 60 million intervals of pure noise raised the center not once.
 - That the center finds and follows the peak, on simulated pools with random noise, drift, stalls, deadlocks, queues and background load in many rhythms. The pools with background load apply their advice at once, or after three intervals.
-- That a steady drift alone doesn't raise the center or take a fall back, and that a stronger slope is still climbed, with changes that take up to 12 intervals.
+- That a steady drift alone doesn't raise the center or take a fall back, and that a stronger slope is still climbed, with changes of count that take up to 12 intervals. Nor does a drift raise it when the maximum is cut like clockwork.
 - That a response with a fixed delay isn't taken for `no_gain`.
 - Which unclear measurements break a row of findings, and when the reason is `confirming`, `at_maximum` or `at_minimum`. These are compared with a plain model.
 - How many workers shedding saves and how much work it keeps waiting, on simulated queues.

@@ -101,6 +101,16 @@ test "changes that the wave doesn't reach change no advice" {
   expect ending(history[..96]) == (55, :more_is_better) and ending(history) == (65, :more_is_better)
 }
 
+test "the README's pool has to climb again after its failover" {
+  var climber = Climber.new(Settings { ..usual, max_workers: 64 })
+  expect ending(run(edit climber, 200, rising)).0 == 64
+  climber.set_max_workers(20)
+  _ = run(edit climber, 100, rising)
+  climber.set_max_workers(256)
+  expect run(edit climber, 50, rising).all(advice => advice.center == 20)
+  expect ending(run(edit climber, 200, rising)).0 == 256
+}
+
 fn shed_to_8() -> Climber {
   var climber = Climber.new(Settings { ..usual, shed_after: 1 })
   expect idle_for(edit climber, 20)[19].workers == 8
