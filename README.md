@@ -174,7 +174,7 @@ After each `fewer_is_better` or `no_gain`, throughput is compared in the same wa
 - If that finding is that more is better, the center goes straight back, however far that is, with `fall_undone`. This needs no confirming. The next fall needs three new findings, and is shortened as a retried rise is.
 - Any other finding leaves the center where it is, and is the first of a new row.
 
-Going back, by `fall_undone` or `rise_undone`, is never itself doubted or taken back.
+Going back, by `fall_undone` or `rise_undone`, is never itself doubted or taken back. [A lower maximum](#changing-the-maximum) can cut either short.
 
 The center is back 64 counted intervals after the fall at the soonest, and the limit is tried again and again, at a cost each time. One finding decides, so background load in the wave's rhythm can end a doubt wrongly, in either direction.
 
@@ -202,7 +202,7 @@ That part is at most what throughput drifts in one cycle of the wave, unapplied 
 - One move is at most half of the center, except that a center of 1 can rise to 2, and `fall_undone` goes all the way back, or to the maximum. A cut isn't a move.
 - In any 64 counted intervals in a row with no change between them, the last gets `rise_undone` exactly when the 32nd got `more_is_better` and throughput then fell to less than half. The center is then back where it stood before that rise. All findings and measurements are forgotten.
 - Likewise, the last gets `fall_in_doubt` exactly when the 32nd got `fewer_is_better` or `no_gain` and throughput then fell to less than half. The center stays, and all findings and measurements are forgotten.
-- Changes after a move don't alter when or how it's judged, except that `rise_undone` never raises a center that was cut.
+- Whatever changes follow a move, the next 32 counted intervals judge it in that way, except that `rise_undone` never raises a center that was cut.
 - The doubt lasts exactly until the next finding. Meanwhile, of any four counted intervals with no change between them, at least one runs the old count or more, or else the maximum. That finding gives `fall_undone` exactly when it's for more workers and the center is below the maximum. The center is then back where it stood, or at the maximum if that's lower. Any other is the first of a new row.
 - `Climber.new` refuses just the settings that are out of range, and no call panics.
 
