@@ -188,33 +188,51 @@ That part is at most what throughput drifts in one cycle of the wave, unapplied 
 **One pattern defeats this:** a pool that's slow to change, and that's also idle after every second counted interval, like clockwork. Its counted intervals can't be told from those of a prompt pool with a real slope, so a drift can raise its center, with or without `shed_after`. Another interval length gets around it.
 
 ## How sure it is
-**Proved,** for every history of reports and changes of the maximum:
-- A change is refused just when it's below the minimum. One that's refused, or that gives the maximum that you have, changes nothing.
-- A change never raises the center, and lowers it only to the new maximum. The confidence, the wave's place, what was measured, the findings, the comparison after a move, any doubt and the idle row are kept. A shed advice and its `restored` row are kept while it's below the new full count.
-- The recommended count is from your minimum to the full count, and without `shed_after` it's the full count. That is within your bounds, as you last set them. It's one wobble above or below the center, as the wave says, unless a bound or half of the center comes first. In a doubt, the high side is at least the old center, or else the maximum.
-- An interval in which the advice wasn't applied changes nothing. Without `shed_after`, nor does one with no backlog.
-- An idle interval never raises the advice, and never moves the center, then or later.
-- Workers are shed and given back just when the rules above say, and by just that many. When work has waited for three applied intervals in a row, the advice is the full count.
-- Shedding never changes what's learned. The counted intervals of any history get exactly the advice that they'd get by themselves, with the same changes and without the setting.
-- The confidence is from 0 to 1. The center rises only with a confidence above one half, and so never with `lost_in_noise`. The reason always says which way a report moved it, except that `rise_undone` leaves a center that was already cut that far.
-- Except to take a move back, the center moves exactly when a measurement gives the third like finding in a row and no bound is in the way. A clear measurement is always a finding, unless it ends a move that cost more than half of the throughput. After each finding the wave turns over, and measuring starts afresh.
-- So, as long as the maximum isn't changed, the center stays put for the first 95 counted intervals. For 95 after a move it goes the other way only to take one back, and for 95 after going back it doesn't move.
-- One move is at most half of the center, except that a center of 1 can rise to 2, and `fall_undone` goes all the way back, or to the maximum. A cut isn't a move.
-- In any 64 counted intervals in a row with no change between them, the last gets `rise_undone` exactly when the 32nd got `more_is_better` and throughput then fell to less than half. The center is then back where it stood before that rise. All findings and measurements are forgotten.
-- Likewise, the last gets `fall_in_doubt` exactly when the 32nd got `fewer_is_better` or `no_gain` and throughput then fell to less than half. The center stays, and all findings and measurements are forgotten.
-- Whatever changes follow a move, the next 32 counted intervals judge it in that way, except that `rise_undone` never raises a center that was cut.
-- The doubt lasts exactly until the next finding. Meanwhile, of any four counted intervals with no change between them, at least one runs the old count or more, or else the maximum. That finding gives `fall_undone` exactly when it's for more workers and the center is below the maximum. The center is then back where it stood, or at the maximum if that's lower. Any other is the first of a new row.
+An interval is **counted** if it ran the full count and had a backlog, and the bounds allowed more than one count. Every 32nd ends with a measurement, which may give a **finding**: that more workers are better, that fewer are, or that they add nothing. A **move** is a report's change to the center, so a cut isn't one. A move is **costly** if the 32 counted intervals after it had less than half the throughput of the 32 before it. Taking a move back never counts as costly.
+
+**The proofs stop at the measurement.** They say what's done with a finding and its confidence, and not that either is right about your pool. So it isn't proved that the center finds the peak, or that noise, drift or background load never raises it.
+
+### Proved
+These hold for every history of reports and changes of the maximum.
+
+**The advice**
+- It's from your minimum to the full count, which is never above your latest maximum. Without `shed_after`, it's the full count.
+- The full count is one wobble above or below the center, unless a bound or half of the center comes first. In a doubt, its high side reaches the old center, as far as the maximum allows.
+- An unapplied interval changes nothing. Without `shed_after`, nor does an idle one.
 - `Climber.new` refuses just the settings that are out of range, and no call panics.
 
-**The proofs stop at the measurement.** They say what's done with a finding and its confidence, and not that either is right about your pool.
+**Moves**
+- The confidence is from 0 to 1. The center rises only when it's above one half, and so never with `lost_in_noise`.
+- The reason says which way the center moved. But `rise_undone` leaves a center that was already cut that far.
+- A measurement with a confidence above one half is always a finding, unless it comes with `rise_undone` or `fall_in_doubt`. After each finding the wave turns over, and measuring starts afresh.
+- The third like finding in a row moves the center, and so does each one after it, unless a bound is in the way. The only other moves are those that take one back.
+- So, while the maximum isn't changed, the center stays put for the first 95 counted intervals. For 95 after a move, it goes the other way only to take a move back. For 95 after going back, it stays put.
+- A move is at most half of the center, except that a center of 1 can rise to 2, and `fall_undone` can go further.
 
-**Only tested:**
+**Costly moves**
+- A costly rise gets `rise_undone` at the 32nd counted interval after it, and nothing else does. The center goes back to where it stood, or stays if it was cut below that.
+- A costly fall gets `fall_in_doubt` in the same way, and the center stays. Both forget all findings and measurements.
+- A doubt lasts until the next finding. Of any four counted intervals in it, with no change between them, at least one runs the old count or more, as far as the maximum allows.
+- If that finding is for more workers, and the center is below the maximum, it gives `fall_undone`. The center goes back to where it stood, as far as the maximum allows. Otherwise the finding is the first of a new row.
+
+**Changing the maximum**
+- A change is refused just when it's below the minimum. One that's refused, or that gives the maximum that you have, changes nothing.
+- A change never raises the center, and lowers it only to the new maximum.
+- It keeps the confidence, the wave's place, the measurements, the findings, the comparison after a move, any doubt and the idle row. It keeps a shed advice and its `restored` row if that advice is below the new full count.
+
+**Shedding**
+- An idle interval never raises the advice or moves the center, and nothing is learned from it.
+- Workers are shed and given back just when [the rules above](#shedding-spare-workers) say, and by just that many. When work has waited for three applied intervals in a row, the advice is the full count.
+- The counted intervals get exactly the advice that they'd get by themselves, with the same changes and without `shed_after`. But shedding can make work wait, and so change which intervals are counted.
+
+### Only tested
 - What a measurement finds, and that the confidence tells a response from noise. The margins are checked against Student's t. Chance can still imitate a response, though 60 million intervals of pure noise raised the center not once.
-- That the center finds and follows the peak, on simulated pools with random noise, drift, stalls, deadlocks, queues and background load in many rhythms. The pools with background load apply their advice at once, or after three intervals.
+- That the center finds and follows the peak, on simulated pools with random noise, drift, stalls, deadlocks, queues and background load in many rhythms. Bursts on a timer are tested only in pools that apply their advice at once. Smooth swells are also tested in one that takes three intervals.
 - That a steady drift alone doesn't raise the center or take a fall back, and that a stronger slope is still climbed, with changes of count that take up to 12 intervals. Nor does a drift raise it when the maximum is cut like clockwork.
 - That a response with a fixed delay isn't taken for `no_gain`.
 - Which unclear measurements break a row of findings, and when the reason is `confirming`, `at_maximum` or `at_minimum`. These are compared with a plain model.
 - How many workers shedding saves and how much work it keeps waiting, on simulated queues.
 - The wave's rhythm, and the length of each move within its limit, such as that a retried rise or fall is shorter.
 
-**Checked at run time,** as you build an `Interval`: a `completed` or `backlog` that's negative or above 2^56, or a `length` that isn't positive, is a panic.
+### Checked at run time
+Building an `Interval` panics if its `completed` or `backlog` is negative or above 2^56, or if its `length` isn't positive.
