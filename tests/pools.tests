@@ -63,3 +63,35 @@ pub fn run_slowly(
 
   history
 }
+
+// What an interval completed, and how long it lasted.
+pub data Outcome { completed: F64, seconds: F64 = 1.0 }
+pub data Entry { interval: Interval, advice: Advice }
+
+// Like `run`, for intervals of any length. `outcome` is also given the last interval's count.
+pub fn run_timed(
+  edit climber: Climber,
+  intervals: Size,
+  outcome: fn(Int, Int, Int) -> Outcome,
+) -> List<Entry> {
+  var history = List<Entry>(), earlier = climber.workers()
+  for at in 0..intervals {
+    workers = climber.workers()
+    Outcome { completed, seconds } = outcome(at, workers, replace(edit earlier, workers))
+    interval = Interval {
+      completed: completed.to_int_clamped(0, 1 << 56),
+      backlog: 100,
+      workers,
+      length: (seconds * 1e6).round().to_int_clamped(1, 1 << 56) * 1us,
+    }
+
+    history.push(Entry { interval, advice: climber.report(interval) })
+  }
+
+  history
+}
+
+pub fn work_per_second(history: [Entry]) -> F64 {
+  F64(history.sum(entry => entry.interval.completed))
+    / history.sum(entry => entry.interval.length.float_seconds())
+}
