@@ -8,7 +8,7 @@
 2. An interval with no backlog never raises the advice, and never moves the center, then or later. Without `shed_after` it changes nothing.
 3. An interval in which I didn't run the recommended count changes nothing, even if it was also idle, or ran the full count.
 4. The center never rises while the response is lost in noise, which is when the confidence is one half or less. It doesn't even do so to take a fall back, and it never rises for a steady drift alone, however long a change of count takes. The one exception for a drift is a slow pool that's idle after every second counted interval, which can't be told from a prompt one. README.md gives that limit.
-5. When the response is clear, the center goes to the count with the most throughput, and follows it when the workload changes or drifts.
+5. When the response is clear, the center goes to the count with the most throughput, and follows it when the workload changes or drifts. Throughput is total work over total time, however the time is spread over the intervals.
 6. A rise that costs more than half of my throughput is taken back after 32 counted intervals, whatever else they showed. Rules 1 to 4 hold meanwhile, so a center that was cut to where it stood, or below, stays there.
 7. After a fall that costs more than half of my throughput, the count that worked is tried again, and I get it back as soon as it's clearly better. Rules 1 to 4 hold throughout the doubt, so both go only as far as my maximum allows at the time.
 8. The advice is always from my minimum to the full count, which is what the wave advises. It's lower only with `shed_after`.

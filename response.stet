@@ -37,10 +37,21 @@ pub data Reading {
   steepness: F64,
 }
 
+// One counted interval.
+data Beat { side: Side = :low, completed: F64 = 0.0, seconds: F64 = 1.0 }
+
+fn Beat.throughput(self) -> F64 { @completed / @seconds }
+
 data Cycle {
-  // The throughput in each beat. The middle two are on one side of the wave, and the last is on
-  // the same side as the next cycle's first.
-  beats: [F64; beats_per_cycle] = [0.0; beats_per_cycle],
+  // The middle two are on one side of the wave, and the last is on the same side as the next
+  // cycle's first.
+  beats: [Beat; beats_per_cycle] = [Beat {}; beats_per_cycle],
+  // Whether a new maximum took the count off the wave, in this cycle or just before it.
+  is_interrupted: Bool = false,
+}
+
+// What one cycle adds to a measurement.
+data Swing {
   // The throughput on the wave's high side less that on its low side.
   contrast: F64 = 0.0,
   // The throughput in the cycle's first half less that in its second. A rhythm that slips against
@@ -50,9 +61,7 @@ data Cycle {
   total: F64 = 0.0,
   // Work is counted in whole units, so the contrast can be off by about one unit even if nothing
   // disturbs it. This is the square of that error.
-  rounding: F64 = 0.0,
-  // Whether a new maximum took the count off the wave, in this cycle or just before it.
-  is_interrupted: Bool = false,
+  rounding: F64,
 }
 
 // The throughput that has been seen since the last finding.
@@ -80,13 +89,7 @@ pub spec fn Record.has_measured_as(self, other: Record) -> Bool {
 
 // Adds one beat of the wave. Returns true if that completes a round.
 pub fn Record.add(edit self, side: Side, completed: F64, seconds: F64) -> Bool {
-  throughput = completed / seconds
-  @open_cycle.beats[@beats_in_round % beats_per_cycle] = throughput
-  @open_cycle.contrast += if side is :high { throughput } else { -throughput }
-  is_first_half = @beats_in_round % beats_per_cycle < beats_per_cycle / 2
-  @open_cycle.tilt += if is_first_half { throughput } else { -throughput }
-  @open_cycle.total += throughput
-  @open_cycle.rounding += 1.0 / seconds.powi(2) / F64(beats_per_cycle)
+  @open_cycle.beats[@beats_in_round % beats_per_cycle] = Beat { side, completed, seconds }
   @beats_in_round = (@beats_in_round + 1) % beats_per_round
   if @beats_in_round % beats_per_cycle == 0 {
     @cycles.push(replace(edit @open_cycle, Cycle {}))
@@ -109,10 +112,11 @@ pub fn Record.read(self, depth: F64) -> Reading {
   for window in Window.all {
     if window.cycles > @cycles.size { break }
     cycles = @cycles.last_items(window.cycles)
-    response = strength(cycles, 0, cycle => cycle.contrast)
+    swings = swings_of(cycles)
+    response = strength(swings, 0, swing => swing.contrast)
     threshold = max(
-      window.margin * noise(cycles, window.neighbors),
-      nearest_margin * nearest_neighbor(cycles),
+      window.margin * noise(swings, window.neighbors),
+      nearest_margin * nearest_neighbor(swings),
     )
     confidence = confidence_in(response, threshold + drift_allowance(cycles))
     if confidence > 0.5 {
@@ -120,7 +124,7 @@ pub fn Record.read(self, depth: F64) -> Reading {
       return Reading {
         finding,
         confidence,
-        steepness: response.abs() / full_response(cycles, depth),
+        steepness: response.abs() / full_response(swings, depth),
       }
     }
 
@@ -130,8 +134,8 @@ pub fn Record.read(self, depth: F64) -> Reading {
     // plateau, so it should be rare. Throughput that follows the wave late isn't flat either.
     if window == :longest
         and response <= 0.0
-        and late_response(cycles) < threshold
-        and threshold < gentle_steepness * full_response(cycles, depth) {
+        and late_response(swings) < threshold
+        and threshold < gentle_steepness * full_response(swings, depth) {
       return Reading { finding: :flat, confidence: best_confidence, steepness: gentle_steepness }
     }
   }
@@ -141,7 +145,7 @@ pub fn Record.read(self, depth: F64) -> Reading {
 
 // Whether all that's been recorded, however noisy, points the opposite way to an earlier finding.
 pub fn Record.leans_against(self, finding: Finding) -> Bool {
-  contrast = @cycles.sum(cycle => cycle.contrast)
+  contrast = swings_of(@cycles).sum(swing => swing.contrast)
   match finding {
     :more_is_better => contrast < 0.0
     :fewer_is_better => contrast > 0.0
@@ -149,9 +153,30 @@ pub fn Record.leans_against(self, finding: Finding) -> Bool {
   }
 }
 
+// Each beat weighs as much as it lasted, so the average swing compares the two sides by their total
+// work over their total time. A plain average of throughputs would overlook most of a long pause.
+fn swings_of(cycles: [Cycle]) -> List<Swing> {
+  seconds = cycles.sum(cycle => cycle.beats.sum(beat => beat.seconds))
+  overall = cycles.sum(cycle => cycle.beats.sum(beat => beat.completed)) / seconds
+  usual_seconds = seconds / F64(cycles.size * beats_per_cycle)
+  cycles.map(cycle => {
+    var swing = Swing { rounding: 1.0 / usual_seconds.powi(2) }
+    for at, beat in cycle.beats {
+      // This scales the beat's distance from the overall throughput. Equal lengths add exactly 0.
+      extra = (beat.throughput() - overall) * (beat.seconds / usual_seconds - 1.0)
+      throughput = beat.throughput() + extra
+      swing.contrast += if beat.side is :high { throughput } else { -throughput }
+      swing.tilt += if at < beats_per_cycle / 2 { throughput } else { -throughput }
+      swing.total += throughput
+    }
+
+    swing
+  })
+}
+
 // What the response would be if throughput were in proportion to the worker count.
-fn full_response(cycles: [Cycle], depth: F64) -> F64 {
-  depth * cycles.sum(cycle => cycle.total) / F64(cycles.size)
+fn full_response(swings: [Swing], depth: F64) -> F64 {
+  depth * swings.sum(swing => swing.total) / F64(swings.size)
 }
 
 // The most contrast that a steady drift could have given the average cycle.
@@ -163,23 +188,30 @@ fn drift_allowance(cycles: [Cycle]) -> F64 {
   require not cycles.is_empty()
 
   size = F64(cycles.size)
-  change = cycles[cycles.size - 1].beats[3] - cycles[0].beats[0]
+  change = cycles[cycles.size - 1].beats[3].throughput() - cycles[0].beats[0].throughput()
 
   // Then the count may never have been held, so no pace is known.
   if cycles.all(cycle => cycle.is_interrupted) { return change.abs() / size }
 
   sign = if change < 0.0 { -1.0 } else { 1.0 }
-  var slowest = F64.infinity()
+  var slowest = F64.infinity(), shortest = F64.infinity(), longest = 0.0
   for at, cycle in cycles {
-    slowest = min(slowest, sign * (cycle.beats[2] - cycle.beats[1]))
+    slowest = min(slowest, sign * (cycle.beats[2].throughput() - cycle.beats[1].throughput()))
     if at > 0 {
-      slowest = min(slowest, sign * (cycle.beats[0] - cycles[at - 1].beats[3]))
+      slowest =
+        min(slowest, sign * (cycle.beats[0].throughput() - cycles[at - 1].beats[3].throughput()))
+    }
+
+    for beat in cycle.beats {
+      shortest = min(shortest, beat.seconds)
+      longest = max(longest, beat.seconds)
     }
   }
 
-  // Rounding can make a step look one unit of work longer than it was.
-  unit = (cycles.sum(cycle => cycle.rounding) / size).sqrt()
-  even_part = max(slowest - unit, 0.0) * (size * F64(beats_per_cycle) - 1.0)
+  // Rounding can make a step look one unit of work longer than it was. And if the beats differ in
+  // length, only the share that fits between the shortest is known to be even.
+  pace = max(slowest - 1.0 / shortest, 0.0) * shortest / longest
+  even_part = pace * (size * F64(beats_per_cycle) - 1.0)
 
   // A pace that the window as a whole didn't keep is some other rhythm's, and not the drift's.
   if even_part > change.abs() { return change.abs() / size }
@@ -188,20 +220,20 @@ fn drift_allowance(cycles: [Cycle]) -> F64 {
 
 // How much of the tilt can't be put down to a change in the workload. A drift or a step tilts the
 // cycles too, though in all by at most half of what it does to a cycle's total.
-fn late_response(cycles: [Cycle]) -> F64 {
-  require not cycles.is_empty()
+fn late_response(swings: [Swing]) -> F64 {
+  require not swings.is_empty()
 
-  change = (cycles[cycles.size - 1].total - cycles[0].total).abs()
-  strength(cycles, 0, cycle => cycle.tilt).abs() - change / 2.0 / F64(cycles.size)
+  change = (swings[swings.size - 1].total - swings[0].total).abs()
+  strength(swings, 0, swing => swing.tilt).abs() - change / 2.0 / F64(swings.size)
 }
 
 // How strongly throughput follows a rhythm that gains or loses `slips` half cycles on the wave
 // during this window. With no slips, that is the wave's own rhythm.
-fn strength(cycles: [Cycle], slips: Int, part: fn(Cycle) -> F64) -> F64 {
-  size = F64(cycles.size)
+fn strength(swings: [Swing], slips: Int, part: fn(Swing) -> F64) -> F64 {
+  size = F64(swings.size)
   var sum = 0.0
-  for at, cycle in cycles {
-    sum += part(cycle) * (pi * F64(slips) * (F64(at) + 0.5) / size).cos()
+  for at, swing in swings {
+    sum += part(swing) * (pi * F64(slips) * (F64(at) + 0.5) / size).cos()
   }
 
   sum / size
@@ -209,21 +241,21 @@ fn strength(cycles: [Cycle], slips: Int, part: fn(Cycle) -> F64) -> F64 {
 
 // The strength that the wave's own rhythm would have by chance. Nothing drives its neighbors, so
 // whatever they hold is noise.
-fn noise(cycles: [Cycle], neighbors: Int) -> F64 {
+fn noise(swings: [Swing], neighbors: Int) -> F64 {
   var power = 0.0
 
   // A cosine picks up half as much of the noise's power as a constant does.
   for slips in 1..=neighbors {
-    power += 2.0 * strength(cycles, slips, cycle => cycle.contrast).powi(2)
+    power += 2.0 * strength(swings, slips, swing => swing.contrast).powi(2)
   }
 
   // Without this floor, a slow pool's rounding could pass for a response with no noise at all.
-  rounding = cycles.sum(cycle => cycle.rounding) / F64(cycles.size).powi(2)
+  rounding = swings.sum(swing => swing.rounding) / F64(swings.size).powi(2)
   max(power / F64(neighbors), rounding).sqrt()
 }
 
-fn nearest_neighbor(cycles: [Cycle]) -> F64 {
-  strength(cycles, 1, cycle => cycle.contrast).hypot(strength(cycles, 1, cycle => cycle.tilt))
+fn nearest_neighbor(swings: [Swing]) -> F64 {
+  strength(swings, 1, swing => swing.contrast).hypot(strength(swings, 1, swing => swing.tilt))
 }
 
 fn confidence_in(response: F64, threshold: F64) -> F64 {

@@ -1,7 +1,7 @@
 // Workloads that drift steadily, in pools that take time to change their count.
 import climber { Climber, Interval, Settings }
 import random
-import ./pools { Delays, Wobble, run, run_slowly, starting_at }
+import ./pools { Delays, Outcome, Wobble, run, run_slowly, run_timed, starting_at }
 
 test "growing throughput doesn't raise a pool that's slow to add workers" {
   var climber = starting_at(50)
@@ -32,6 +32,29 @@ test "a slow pool that's idle now and then, like clockwork, isn't raised by a dr
       now += 1
     }
   }
+}
+
+// What the pool reports is exact: the work between two readings of the clock.
+test "a drift is no response if a slow change makes a report late, and the timer catches up" {
+  (late_to_add, late_to_drop) = each((0.5, 0.0), (0.0, 0.5), (0.5, 0.2), (0.9, 0.9))
+  caught_up = each(0.2, 1.0)
+  pace = each(-100.0, 100.0)
+  var climber = starting_at(50), now = 0.0, late = 0.0
+  history = run_timed(edit climber, 1024, (_, workers, earlier) => {
+    delay = if workers > earlier {
+      late_to_add
+    } else if workers < earlier {
+      late_to_drop
+    } else {
+      0.0
+    }
+
+    seconds = 1.0 + delay - caught_up * replace(edit late, delay)
+    now += seconds
+    Outcome { completed: (1e6 + pace * (now - seconds / 2.0)) * seconds, seconds }
+  })
+
+  expect history.all(entry => entry.advice.confidence <= 0.5)
 }
 
 test "a slow pool climbs a real slope during a drift" {
