@@ -2,13 +2,14 @@
 
 ## Open questions about the spec
 - Should a doubt outlast a maximum that keeps the old count out of reach? Today the wave goes as near to that count as rule 1 allows, and the first finding ends the doubt, as always. If that comes before the maximum is raised, the old count is never tried. Keeping the doubt would either hold the center still under a maximum that may never rise again, against rule 5, or need rules for moves during a doubt.
+- Should the center climb through a resize cost that outweighs the response? Today it stays where it is, as in a pool that completes `100w`, and 40% less after adding workers. Going by the intervals after no resize would climb there. But it would also drive a pool to its maximum if its pauses fall between those intervals, which rule 5 forbids.
 
 ## Rules that must always hold
 1. I'm never told to run fewer workers than my minimum, or more than the maximum that I have now.
 2. An interval with no backlog never raises the advice, and never moves the center, then or later. Without `shed_after` it changes nothing.
 3. An interval in which I didn't run the recommended count changes nothing, even if it was also idle, or ran the full count.
 4. The center never rises while the response is lost in noise, which is when the confidence is one half or less. It doesn't even do so to take a fall back, and it never rises for a steady drift alone, however long a change of count takes. The one exception for a drift is a slow pool that's idle after every second counted interval, which can't be told from a prompt one. README.md gives that limit.
-5. When the response is clear, the center goes to the count with the most throughput, and follows it when the workload changes or drifts. Throughput is total work over total time, however the time is spread over the intervals.
+5. When the response is clear, the center goes to the count with the most throughput, and follows it when the workload changes or drifts. Throughput is total work over total time, however the time is spread over the intervals. The center follows what workers add to that, and not what a resize costs within its first interval.
 6. A rise that costs more than half of my throughput is taken back after 32 counted intervals, whatever else they showed. Rules 1 to 4 hold meanwhile, so a center that was cut to where it stood, or below, stays there.
 7. After a fall that costs more than half of my throughput, the count that worked is tried again, and I get it back as soon as it's clearly better. Rules 1 to 4 hold throughout the doubt, so both go only as far as my maximum allows at the time.
 8. The advice is always from my minimum to the full count, which is what the wave advises. It's lower only with `shed_after`.
@@ -20,7 +21,7 @@
 ## Other rules that a user would notice
 - A row of `shed_after` idle intervals starts again even at the minimum, where it sheds nothing. That shows only if a raised maximum then lifts the advice.
 - Except to take a move back, or for a cut, the center moves only after three like findings in a row, so a first move or a turn takes at least 96 intervals. Along a slope it can then move every 32.
-- A measurement that's lost in noise isn't a finding, and doesn't break the row unless it leans the opposite way to `more_is_better` or `fewer_is_better`. The row then starts over.
+- A measurement that's lost in noise isn't a finding, and doesn't break the row unless it leans the opposite way to `more_is_better` or `fewer_is_better`. The row then starts over. So does any row when all the intervals show a clear response, but the settled ones lean the other way.
 - The allowance for a drift works both ways, so a drift alone doesn't give `fewer_is_better` either. A drifting plateau can still be shrunk by `no_gain`.
 - `no_gain` needs throughput that doesn't follow the wave's rhythm, even late. So a pool whose response is one interval late keeps its workers, and so does one with a clear background load in that rhythm.
 - One move is at least one worker, and at most half of the center. A center of 1 can rise to 2, and `fall_undone` can double the center, or do more after a cut.

@@ -182,12 +182,21 @@ The center is back 64 counted intervals after the fall at the soonest, and the l
 
 **This doesn't rescue a pool that starts below such a limit, that collapses with no fall just before, or that stays stuck when it gets its workers back.** The old count is run for just two counted intervals at a time, so the pool has to recover at once. If you know of a limit, keep `min_workers` at a count that's safe.
 
+## What a resize costs
+Starting or stopping workers may cost some work or time. The wave holds each count for two intervals, and the second is **settled**: it ran the same count as the counted interval before it. A response is believed only if the settled intervals show it by themselves, and all the intervals together show it too. So a cost that's over within the first interval at the new count doesn't pass for a response, however large it is.
+
+**A cost that lasts longer than that interval still passes for a response.** One on dropping workers can take the center to your maximum, and one on adding them can sink it. Make an interval longer than a resize, or go on reporting the old count until the cost is nearly over, so that those intervals are left out.
+
+**A large cost can hold the center still,** if it outweighs the response and points the other way. With the usual wave, a pool whose workers all pull their weight stops climbing if adding them costs about a third of an interval's work. Gentler slopes are hidden by less, and so is a plateau. The settled intervals can't decide alone, since a pause that comes in every other interval looks just like such a cost. Longer intervals or a wider wave get around it, and so does leaving out the interval that has the cost.
+
+Only the counted intervals are compared, so a resize goes unseen if it follows one that was left out, as when shed workers come back. That matters only if it happens like clockwork. And a maximum that moves the wave's high side at every report leaves that side no settled intervals, so nothing is found meanwhile.
+
 ## A workload that drifts
 A steady drift alone doesn't raise the center, however long your pool takes to add or drop workers. The time that a change takes isn't measured, so a response has to beat whatever part of the drift could have come during the changes, as well as the noise.
 
 That part is at most what throughput drifts in one cycle of the wave, unapplied intervals included. It's next to nothing in a prompt pool with no noise. A slope that's weaker may be lost in noise until the drift ends, and a wider wave helps then. If every cycle that's measured had a cut of the center or a `no_room` interval, a response has to beat the cycle's whole drift, even in a prompt pool.
 
-**One pattern defeats this:** a pool that's slow to change, and that's also idle after every second counted interval, like clockwork. Its counted intervals can't be told from those of a prompt pool with a real slope, so a drift can raise its center, with or without `shed_after`. Another interval length gets around it.
+**One pattern defeats this:** a pool that's slow to change, and that's also idle after every second counted interval, like clockwork. Its counted intervals can't be told from those of a prompt pool with a real slope, so a drift can raise its center, with or without `shed_after`. Another interval length gets around it. A slow pool with no noise looks the same if a resize, in either direction, costs it less than it drifts during a change.
 
 ## How sure it is
 An interval is **counted** if it ran the full count and had a backlog, and the bounds allowed more than one count. Every 32nd ends with a measurement, which may give a **finding**: that more workers are better, that fewer are, or that they add nothing. A **move** is a report's change to the center, so a cut isn't one. A move is **costly** if the 32 counted intervals after it had less than half the throughput of the 32 before it. Taking a move back never counts as costly.
@@ -231,6 +240,7 @@ These hold for every history of reports and changes of the maximum.
 - What a measurement finds, and that the confidence tells a response from noise. The margins are checked against Student's t. Chance can still imitate a response, though 60 million intervals of pure noise raised the center not once.
 - That the center finds and follows the peak, on simulated pools with random noise, drift, stalls, deadlocks, queues and background load in many rhythms. Bursts on a timer are tested only in pools that apply their advice at once. Smooth swells are also tested in one that takes three intervals.
 - That a steady drift alone doesn't raise the center or take a fall back, and that a stronger slope is still climbed, with changes of count that take up to 12 intervals. Nor does a drift raise it when the maximum is cut like clockwork.
+- That the center follows total work over total time, with pauses on a timer or at random, and that what a resize costs isn't taken for a response.
 - That a response with a fixed delay isn't taken for `no_gain`.
 - Which unclear measurements break a row of findings, and when the reason is `confirming`, `at_maximum` or `at_minimum`. These are compared with a plain model.
 - How many workers shedding saves and how much work it keeps waiting, on simulated queues.

@@ -411,8 +411,8 @@ pub fn Climber.report(edit self, interval: Interval) -> Advice {
     return @advice(:no_room)
   }
 
-  is_round_over =
-    @record.add(@wave.side(), F64(interval.completed), interval.length.float_seconds())
+  seconds = interval.length.float_seconds()
+  is_round_over = @record.add(@wave.side(), interval.workers, F64(interval.completed), seconds)
   @round.add(interval.completed, interval.length)
   @wave.advance()
   if not is_round_over { return @advice(:measuring) }
@@ -489,7 +489,7 @@ fn Climber.follow(edit self, reading: Reading) -> Reason {
   direction: Direction = match reading.finding {
     :unclear => {
       // Otherwise a background rhythm could slip half a cycle, and then confirm its own finding.
-      if @record.leans_against(@streak.finding) { @streak = Streak.new() }
+      if reading.is_disputed or @record.leans_against(@streak.finding) { @streak = Streak.new() }
       return :lost_in_noise
     }
     :more_is_better => :up

@@ -6,12 +6,15 @@ import ./wave { Side, beats_per_cycle }
 // A stretch of the latest cycles that is measured as a whole. A short one answers soon, and a long
 // one hears a fainter response. The response has to be `margin` times as strong as its neighbors,
 // which is Student's t for a chance of 1 in 100,000 that noise alone points upward so clearly.
-table Window | cycles: Int | neighbors: Int | margin: F64 {
-  shortest   | 8           | 7              | 10.2
-  short      | 16          | 15             | 6.2
-  medium     | 32          | 15             | 6.2
-  long       | 64          | 31             | 5.1
-  longest    | 128         | 31             | 5.1
+//
+// Its settled cycles have to show the same response. They hold only half of its beats, so
+// `settled_margin` is for a chance of 1 in 1,000, with one cycle and one neighbor fewer.
+table Window | cycles: Int | neighbors: Int | margin: F64 | settled_margin: F64 {
+  shortest   | 8           | 7              | 10.2        | 5.3
+  short      | 16          | 15             | 6.2         | 3.8
+  medium     | 32          | 15             | 6.2         | 3.8
+  long       | 64          | 31             | 5.1         | 3.4
+  longest    | 128         | 31             | 5.1         | 3.4
 }
 
 // The response is measured after each round of this many cycles.
@@ -30,15 +33,18 @@ pub type Finding = more_is_better | fewer_is_better | flat | unclear
 pub data Reading {
   finding: Finding,
   // From 0 to 1. It's above one half when the response, less what a drift could explain, beats its
-  // neighbors by the margin.
+  // neighbors by the margin, in both the whole cycles and the settled ones.
   confidence: F64,
   // By how many percent throughput changes, in either direction, for one percent more workers.
   // If it's flat, this is the most that could have been missed, and if it's unclear, 0.
   steepness: F64,
+  // Whether it's unclear because the settled cycles pointed the opposite way to clear whole ones.
+  // A resize's cost can keep the whole ones from ever leaning against a row of stray findings.
+  is_disputed: Bool = false,
 }
 
 // One counted interval.
-data Beat { side: Side = :low, completed: F64 = 0.0, seconds: F64 = 1.0 }
+data Beat { side: Side = :low, workers: Int = 0, completed: F64 = 0.0, seconds: F64 = 1.0 }
 
 fn Beat.throughput(self) -> F64 { @completed / @seconds }
 
@@ -88,8 +94,8 @@ pub spec fn Record.has_measured_as(self, other: Record) -> Bool {
 }
 
 // Adds one beat of the wave. Returns true if that completes a round.
-pub fn Record.add(edit self, side: Side, completed: F64, seconds: F64) -> Bool {
-  @open_cycle.beats[@beats_in_round % beats_per_cycle] = Beat { side, completed, seconds }
+pub fn Record.add(edit self, side: Side, workers: Int, completed: F64, seconds: F64) -> Bool {
+  @open_cycle.beats[@beats_in_round % beats_per_cycle] = Beat { side, workers, completed, seconds }
   @beats_in_round = (@beats_in_round + 1) % beats_per_round
   if @beats_in_round % beats_per_cycle == 0 {
     @cycles.push(replace(edit @open_cycle, Cycle {}))
@@ -108,24 +114,36 @@ pub fn Record.read(self, depth: F64) -> Reading {
   claim 0.0 <= result.confidence <= 1.0
   claim (result.confidence > 0.5) == (result.finding is :more_is_better | :fewer_is_better)
 
-  var best_confidence = 0.0
+  var best_confidence = 0.0, is_disputed = false
   for window in Window.all {
     if window.cycles > @cycles.size { break }
     cycles = @cycles.last_items(window.cycles)
     swings = swings_of(cycles)
-    response = strength(swings, 0, swing => swing.contrast)
-    threshold = max(
-      window.margin * noise(swings, window.neighbors),
-      nearest_margin * nearest_neighbor(swings),
-    )
-    confidence = confidence_in(response, threshold + drift_allowance(cycles))
+    settled = swings_of(settled_cycles(cycles))
+
+    // A changing maximum can leave only enough of them for a shorter window's margin, or for none.
+    fitting = Window.all.last_where(row => row.cycles - 1 <= settled.size) else continue
+    nearest = nearest_margin * nearest_neighbor(swings)
+    threshold = max(window.margin * noise(swings, window.neighbors), nearest)
+    settled_threshold = max(fitting.settled_margin * noise(settled, fitting.neighbors - 1), nearest)
+    drift = drift_allowance(cycles)
+    response = average_contrast(swings)
+    settled_response = average_contrast(settled)
+
+    // What a resize costs can look like a response in the whole cycles, and a pause can fall
+    // between the settled beats. So only what both show is believed.
+    var confidence = confidence_in(response, threshold + drift)
+    if response * settled_response < 0.0 {
+      if confidence > 0.5 { is_disputed = true }
+      confidence = 0.0
+    } else {
+      confidence = min(confidence, confidence_in(settled_response, settled_threshold + drift))
+    }
+
     if confidence > 0.5 {
       finding: Finding = if response > 0.0 { :more_is_better } else { :fewer_is_better }
-      return Reading {
-        finding,
-        confidence,
-        steepness: response.abs() / full_response(swings, depth),
-      }
+      weaker = min(response.abs(), settled_response.abs())
+      return Reading { finding, confidence, steepness: weaker / full_response(swings, depth) }
     }
 
     if confidence > best_confidence { best_confidence = confidence }
@@ -134,23 +152,42 @@ pub fn Record.read(self, depth: F64) -> Reading {
     // plateau, so it should be rare. Throughput that follows the wave late isn't flat either.
     if window == :longest
         and response <= 0.0
+        and not leans_upward(settled)
         and late_response(swings) < threshold
         and threshold < gentle_steepness * full_response(swings, depth) {
       return Reading { finding: :flat, confidence: best_confidence, steepness: gentle_steepness }
     }
   }
 
-  Reading { finding: :unclear, confidence: best_confidence, steepness: 0.0 }
+  Reading { finding: :unclear, confidence: best_confidence, steepness: 0.0, is_disputed }
 }
 
 // Whether all that's been recorded, however noisy, points the opposite way to an earlier finding.
 pub fn Record.leans_against(self, finding: Finding) -> Bool {
-  contrast = swings_of(@cycles).sum(swing => swing.contrast)
+  contrast = average_contrast(swings_of(@cycles))
   match finding {
     :more_is_better => contrast < 0.0
     :fewer_is_better => contrast > 0.0
     :flat | :unclear => false
   }
+}
+
+// Cycles that are made only of settled beats. Those ran the same count as the beat before, so they
+// show nothing of what a resize costs. Each cycle has one of them twice, between its two neighbors
+// from the wave's other side, so a steady drift cancels here as it does in a whole cycle.
+fn settled_cycles(cycles: [Cycle]) -> List<Cycle> {
+  var settled = List<Cycle>()
+  for at in 1..cycles.size {
+    earlier = cycles[at - 1].beats
+    later = cycles[at].beats
+    if earlier[2].workers == earlier[1].workers
+        and later[0].workers == earlier[3].workers
+        and later[2].workers == later[1].workers {
+      settled.push(Cycle { beats: [earlier[2], later[0], later[0], later[2]] })
+    }
+  }
+
+  settled
 }
 
 // Each beat weighs as much as it lasted, so the average swing compares the two sides by their total
@@ -174,6 +211,15 @@ fn swings_of(cycles: [Cycle]) -> List<Swing> {
   })
 }
 
+fn average_contrast(swings: [Swing]) -> F64 { strength(swings, 0, swing => swing.contrast) }
+
+// Whether the high side did better than rounding and a change in the workload can explain. Such a
+// change tilts a settled cycle by at least as much as it adds to the contrast.
+fn leans_upward(settled: [Swing]) -> Bool {
+  tilt = strength(settled, 0, swing => swing.tilt)
+  average_contrast(settled) > tilt.abs() + rounding_error(settled)
+}
+
 // What the response would be if throughput were in proportion to the worker count.
 fn full_response(swings: [Swing], depth: F64) -> F64 {
   depth * swings.sum(swing => swing.total) / F64(swings.size)
@@ -185,13 +231,14 @@ fn full_response(swings: [Swing], depth: F64) -> F64 {
 // which isn't seen here, and the drift goes on meanwhile. So only the pace that it keeps while the
 // count is held is known to cancel. All the rest of it may have come at one of the wave's edges.
 fn drift_allowance(cycles: [Cycle]) -> F64 {
-  require not cycles.is_empty()
+  require cycles.size >= 2
 
-  size = F64(cycles.size)
-  change = cycles[cycles.size - 1].beats[3].throughput() - cycles[0].beats[0].throughput()
+  // This is the drift in one cycle. It's taken between settled beats, so that no cost can hide it.
+  first = cycles[0].beats[2].throughput()
+  change = (cycles[cycles.size - 1].beats[2].throughput() - first) / F64(cycles.size - 1)
 
   // Then the count may never have been held, so no pace is known.
-  if cycles.all(cycle => cycle.is_interrupted) { return change.abs() / size }
+  if cycles.all(cycle => cycle.is_interrupted) { return change.abs() }
 
   sign = if change < 0.0 { -1.0 } else { 1.0 }
   var slowest = F64.infinity(), shortest = F64.infinity(), longest = 0.0
@@ -211,11 +258,11 @@ fn drift_allowance(cycles: [Cycle]) -> F64 {
   // Rounding can make a step look one unit of work longer than it was. And if the beats differ in
   // length, only the share that fits between the shortest is known to be even.
   pace = max(slowest - 1.0 / shortest, 0.0) * shortest / longest
-  even_part = pace * (size * F64(beats_per_cycle) - 1.0)
+  even_part = pace * F64(beats_per_cycle)
 
   // A pace that the window as a whole didn't keep is some other rhythm's, and not the drift's.
-  if even_part > change.abs() { return change.abs() / size }
-  (change.abs() - even_part) / size
+  if even_part > change.abs() { return change.abs() }
+  change.abs() - even_part
 }
 
 // How much of the tilt can't be put down to a change in the workload. A drift or a step tilts the
@@ -250,8 +297,12 @@ fn noise(swings: [Swing], neighbors: Int) -> F64 {
   }
 
   // Without this floor, a slow pool's rounding could pass for a response with no noise at all.
-  rounding = swings.sum(swing => swing.rounding) / F64(swings.size).powi(2)
-  max(power / F64(neighbors), rounding).sqrt()
+  max((power / F64(neighbors)).sqrt(), rounding_error(swings))
+}
+
+// About how far rounding alone can put the average contrast off.
+fn rounding_error(swings: [Swing]) -> F64 {
+  swings.sum(swing => swing.rounding).sqrt() / F64(swings.size)
 }
 
 fn nearest_neighbor(swings: [Swing]) -> F64 {

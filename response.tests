@@ -6,7 +6,8 @@ fn readings(rounds: Size, throughput: fn(Int, F64) -> F64) -> List<Reading> {
   var record = Record.new(), wave = Wave.new(), found = List<Reading>()
   for beat in 0..rounds * 32 {
     sign = if wave.side() is :high { 1.0 } else { -1.0 }
-    if record.add(wave.side(), throughput(beat, sign), seconds: 1.0) {
+    workers = if wave.side() is :high { 55 } else { 45 }
+    if record.add(wave.side(), workers, throughput(beat, sign), seconds: 1.0) {
       found.push(record.read(depth: 0.1))
     }
 
@@ -74,8 +75,21 @@ test "one job more in each cycle could be rounding" {
 // With no noise, eight cycles have to differ by 10.2 / sqrt(8), or 3.6 jobs each.
 test "in one quiet round, four jobs more in each cycle are clear, and three aren't" {
   extra = each(3.0, 4.0)
-  expect findings(1, (beat, _) => if beat % 4 == 1 { 50.0 + extra } else { 50.0 })
+  expect findings(1, (beat, _) => if beat % 4 == 2 { 50.0 + extra } else { 50.0 })
     == [if extra == 4.0 { :more_is_better } else { :unclear }]
+}
+
+test "only the beats after a resize are no response, and nor are only the others" {
+  expect findings(1, (beat, _) => [1000.0, 1000.0, 1000.0, 500.0][beat % 4]) == [:unclear]
+
+  // The settled beats say more, and the whole cycles fewer.
+  reading = readings(1, (beat, _) => [1000.0, 500.0, 1100.0, 1000.0][beat % 4])[0]
+  expect reading.finding == :unclear and reading.confidence == 0.0 and reading.is_disputed
+}
+
+test "a resize's cost doesn't make a slope look steeper" {
+  reading = readings(1, (beat, _) => [1050.0, 1150.0, 1150.0, 650.0][beat % 4])[0]
+  expect reading.steepness.is_near(0.5, 1e-12)
 }
 
 test "a faint response is heard in a longer window" {
@@ -103,8 +117,8 @@ test "the steepness is that of the window that decided" {
 
 test "an unclear reading has the confidence of its best window" {
   // One job more in each cycle for a round, which is best heard without the level round before it.
-  alone = readings(1, (beat, _) => if beat % 4 == 1 { 51.0 } else { 50.0 })[0]
-  after = readings(2, (beat, _) => if beat >= 32 and beat % 4 == 1 { 51.0 } else { 50.0 })[1]
+  alone = readings(1, (beat, _) => if beat % 4 == 2 { 51.0 } else { 50.0 })[0]
+  after = readings(2, (beat, _) => if beat >= 32 and beat % 4 == 2 { 51.0 } else { 50.0 })[1]
   expect after == alone and alone.finding == :unclear and alone.confidence > 0.0
 }
 
@@ -131,8 +145,9 @@ test "a drift or a step in the workload isn't taken for a late response" {
 
 test "throughput is flat only if a gentle slope would have been clear in the same noise" {
   var flat_count = 0
-  for loudness in 1..=150 {
-    var rng = random.new(loudness)
+  for seed in 1..=300 {
+    loudness = 1 + (seed - 1) % 150
+    var rng = random.new(seed)
     level = List.filled_by(512, _ => 1000.0 + F64(loudness) * rng.normal())
     reading = readings(16, (beat, _) => level[beat])[15]
     if reading.finding != :flat { continue }
@@ -156,8 +171,15 @@ test "noise alone is unclear" {
   expect findings(100, (_, _) => 1000.0 + 200.0 * rng.normal()).all(found => found == :unclear)
 }
 
-// Seven neighbors are all that eight cycles have, so their noise is the textbook's standard error.
-test "one round agrees with a plain t-test, a check of the nearest neighbor, and the drift" (
+fn mean(values: [F64]) -> F64 { values.sum() / F64(values.size) }
+
+fn standard_error(values: [F64]) -> F64 {
+  size = F64(values.size)
+  (values.sum(value => (value - mean(values)).powi(2)) / (size - 1.0) / size).sqrt()
+}
+
+// One round uses all the neighbors that it has, so their noise is the textbook's standard error.
+test "one round agrees with two plain t-tests, a check of the nearest neighbor, and the drift" (
   seed: u32,
   gain: u8,
 ) {
@@ -174,17 +196,22 @@ test "one round agrees with a plain t-test, a check of the nearest neighbor, and
     throughput
   })[0]
 
-  mean = contrasts.sum() / 8.0
-  error = (contrasts.sum(contrast => (contrast - mean).powi(2)) / 7.0 / 8.0).sqrt()
+  // The even beats are settled. Each low one but the first is set against the high ones beside it.
+  settled = List.filled_by(7, at => seen[4 * at + 2] - 2.0 * seen[4 * at + 4] + seen[4 * at + 6])
 
   // The count is held from each odd beat to the next. Only noise that happens to go the same way in
   // all of those steps has a pace.
-  change = seen[31] - seen[0]
+  change = (seen[30] - seen[2]) / 7.0
   held = List.filled_by(15, at => (seen[2 * at + 2] - seen[2 * at + 1]) * change / change.abs())
   pace = max((held.min() else panic("there are 15")) - 1.0, 0.0)
-  drift = (change.abs() - if 31.0 * pace > change.abs() { 0.0 } else { 31.0 * pace }) / 8.0
+  drift = change.abs() - if 4.0 * pace > change.abs() { 0.0 } else { 4.0 * pace }
 
-  ratio = mean / (max(10.2 * error, 5.0 * in_step.hypot(out_of_step)) + drift)
+  nearest = 5.0 * in_step.hypot(out_of_step)
+  of_all = mean(contrasts) / (max(10.2 * standard_error(contrasts), nearest) + drift)
+  of_settled = mean(settled) / (max(5.3 * standard_error(settled), nearest) + drift)
+
+  // This is the one that's nearer to 0, or 0 if they're on both sides of it.
+  ratio = of_all.clamp(min(of_settled, 0.0), max(of_settled, 0.0))
   expect reading.confidence.is_near(ratio * ratio / (ratio * ratio + 1.0), 1e-9)
   expect (reading.finding == :more_is_better) == (ratio > 1.0)
 }
@@ -212,8 +239,13 @@ test "each window's margin gives noise just under 1 chance in 100,000 of pointin
   expect 0.75e-5 < chance_above(window.margin, freedom: window.neighbors) <= 1e-5
 }
 
+test "each settled margin gives it just under 1 chance in 1,000" {
+  window = each(Window.all)
+  expect 0.75e-3 < chance_above(window.settled_margin, freedom: window.neighbors - 1) <= 1e-3
+}
+
 test "old cycles are forgotten" {
   var record = Record.new()
-  for _ in 0..2000 { _ = record.add(:low, 1.0, seconds: 1.0) }
+  for _ in 0..2000 { _ = record.add(:low, 45, 1.0, seconds: 1.0) }
   expect record.cycles.size == 128
 }

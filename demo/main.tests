@@ -5,6 +5,6 @@ test "each shift of the demo ends near its best count" {
   with Console = edit stdout, Log = FakeLog.new() { _ = main() }
   output = stdout.out.utf8_lossy()
   endings = output.lines().filter(line => line.starts_with("  1600"))
-  expect endings.map(line => line.count("#")) == [38, 8, 23, 23]
+  expect endings.map(line => line.count("#")) == [39, 8, 23, 23]
   expect endings[3].contains("no_backlog")
 }

@@ -32,10 +32,10 @@ test "a regular swell doesn't raise the center" {
 test "only a swell with the period of a slow pool's wave raises its center" {
   period = each(3..=30)
   var has_risen = false
-  for offset in 0..period {
+  for quarters in 0..4 * period {
     var climber = starting_at(50)
     history = run_slowly(edit climber, 2500, Delays { to_add: 3, to_drop: 3 }, (at, _) => {
-      1000.0 + 300.0 * (tau * F64(at + offset) / F64(period)).sin()
+      1000.0 + 300.0 * (tau * F64(4 * at + quarters) / F64(4 * period)).sin()
     })
 
     if history.any(advice => advice.center > 50) { has_risen = true }

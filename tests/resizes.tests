@@ -1,5 +1,5 @@
 // Pools that lose work or time when their count changes.
-import climber { Climber, Settings }
+import climber { Climber, Interval, Settings }
 import random
 import ./pools { Entry, Outcome, Wobble, hill, run_timed, starting_at }
 
@@ -130,4 +130,32 @@ test "a cost that's lost in the noise doesn't make a gentle slope look flat" {
   })
 
   expect history.all(entry => entry.advice.center >= 50)
+}
+
+// README.md gives these two limits, and what to do about each.
+test "a cost that lasts two intervals passes for a response, unless the first is left out" {
+  is_left_out = each(false, true)
+  var climber = starting_at(50), ran = climber.workers(), slow_for = 0
+  for _ in 0..2000 {
+    workers = climber.workers()
+    if workers < ran { slow_for = 2 }
+    reported = if is_left_out and slow_for == 2 { ran } else { workers }
+    completed = if slow_for > 0 { 9500 } else { 10_000 }
+    _ = climber.report(Interval { completed, backlog: 100, workers: reported })
+    ran = workers
+    slow_for = max(slow_for - 1, 0)
+  }
+
+  expect climber.center == if is_left_out { 50 } else { 1000 }
+}
+
+test "a cost that outweighs the response holds the center still, unless the wave is wider" {
+  wobble_percent = each(10, 25)
+  var climber =
+    Climber.new(Settings { min_workers: 1, max_workers: 1000, start: 50, wobble_percent })
+  history = run_timed(edit climber, 2000, (_, workers, earlier) => Outcome {
+    completed: 100.0 * F64(workers) * (1.0 - Cost { to_add: 0.4 }.of(workers, earlier)),
+  })
+
+  expect history.any(entry => entry.advice.center > 50) == (wobble_percent == 25)
 }
