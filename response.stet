@@ -278,9 +278,14 @@ fn late_response(swings: [Swing]) -> F64 {
 // during this window. With no slips, that is the wave's own rhythm.
 fn strength(swings: [Swing], slips: Int, part: fn(Swing) -> F64) -> F64 {
   size = F64(swings.size)
-  var sum = 0.0
-  for at, swing in swings {
-    sum += part(swing) * (pi * F64(slips) * (F64(at) + 0.5) / size).cos()
+  step = pi * F64(slips) / size
+
+  // The weight is the cosine of `step` times 0.5, 1.5 and so on. Each follows from the two before.
+  factor = 2.0 * step.cos()
+  var sum = 0.0, weight = (step / 2.0).cos(), earlier = weight
+  for swing in swings {
+    sum += part(swing) * weight
+    earlier = replace(edit weight, factor * weight - earlier)
   }
 
   sum / size

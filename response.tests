@@ -244,6 +244,17 @@ test "each settled margin gives it just under 1 chance in 1,000" {
   expect 0.75e-3 < chance_above(window.settled_margin, freedom: window.neighbors - 1) <= 1e-3
 }
 
+test "a rhythm's strength is its plain cosine sum" (seed: u32) {
+  var rng = random.new(seed)
+  swings = List.filled_by(1 + rng.below(128), _ => Swing { contrast: rng.normal(), rounding: 1.0 })
+  slips = rng.below(32)
+  plain = List.filled_by(swings.size, at => {
+    swings[at].contrast * (pi * F64(slips) * (F64(at) + 0.5) / F64(swings.size)).cos()
+  })
+
+  expect (strength(swings, slips, swing => swing.contrast) - mean(plain)).abs() < 1e-11
+}
+
 test "old cycles are forgotten" {
   var record = Record.new()
   for _ in 0..2000 { _ = record.add(:low, 45, 1.0, seconds: 1.0) }
