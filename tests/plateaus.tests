@@ -1,0 +1,23 @@
+// Pools whose throughput goes up in steps, and is level between them.
+import climber { Climber, Settings }
+import ./pools { Entry, Outcome, run_timed, work_per_second }
+
+// There are 64 equal shards, so 64 workers or more give 64,000, and 32 to 63 give half of that.
+fn sharded(wobble_percent: Int) -> List<Entry> {
+  var climber =
+    Climber.new(Settings { min_workers: 1, max_workers: 1000, start: 100, wobble_percent })
+  run_timed(edit climber, 20_000, (_, workers, _) => Outcome {
+    completed: F64(64_000 / 64.ceil_div(workers)),
+  })
+}
+
+test "no_gain goes down a plateau by one wobble at a time" {
+  history = sharded(wobble_percent: 10).map(entry => entry.advice)
+  moves = history.chunks_by(advice => advice.center).map(stay => (stay[0].center, stay[0].reason))
+  expect moves[1..5] == [(90, :no_gain), (81, :no_gain), (73, :no_gain), (66, :no_gain)]
+  expect history.all(advice => advice.center >= 64)
+}
+
+test "a sharded pool keeps the throughput of its best plateau" {
+  expect work_per_second(sharded(wobble_percent: each(10, 5))[10_000..]) >= 60_000.0
+}
