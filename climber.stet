@@ -383,6 +383,13 @@ pub fn Climber.report(edit self, interval: Interval) -> Advice {
     (@center - old @center).abs() <= max(1, old @center / 2)
   }
 
+  // Nothing is known of the counts below the wave, so `no_gain` stops at its low side.
+  spec wobble = max(1, old @center * old @wobble_percent / 100)
+
+  claim if result.reason is :no_gain {
+    @center >= max(old @center - wobble, (old @center + 1) / 2)
+  }
+
   // The confidence is a score from 0 to 1, and never NaN. The reason agrees with it.
   claim 0.0 <= result.confidence <= 1.0 and result.confidence == @confidence
   claim if result.reason is :more_is_better | :fewer_is_better | :at_maximum | :fall_undone {

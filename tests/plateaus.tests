@@ -1,6 +1,6 @@
 // Pools whose throughput goes up in steps, and is level between them.
 import climber { Climber, Settings }
-import ./pools { Entry, Outcome, run_timed, work_per_second }
+import ./pools { Entry, Outcome, Wobble, run, run_timed, work_per_second }
 
 // There are 64 equal shards, so 64 workers or more give 64,000, and 32 to 63 give half of that.
 fn sharded(wobble_percent: Int) -> List<Entry> {
@@ -20,4 +20,22 @@ test "no_gain goes down a plateau by one wobble at a time" {
 
 test "a sharded pool keeps the throughput of its best plateau" {
   expect work_per_second(sharded(wobble_percent: each(10, 5))[10_000..]) >= 60_000.0
+}
+
+type Start = Int where 2 <= it <= 400
+type Percent = Int where 1 <= it <= 99
+
+test "a pool that starts on its best plateau is never lowered off it" (
+  start: Start,
+  edge_percent: Percent,
+  percent_left: Percent,
+  wobble_percent: Wobble,
+) {
+  edge = max(1, start * edge_percent / 100)
+  var climber = Climber.new(Settings { min_workers: 1, max_workers: 1000, start, wobble_percent })
+  history = run(edit climber, 4096, (_, workers) => {
+    if workers >= edge { 100_000.0 } else { 1000.0 * F64(percent_left) }
+  })
+
+  expect history.all(advice => advice.center >= edge)
 }
