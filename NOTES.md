@@ -17,6 +17,7 @@
 10. Shedding never changes what's learned. The counted intervals of any history get exactly the advice that they'd get by themselves, with the same changes of the maximum and without `shed_after`. Idle and `restored` intervals aren't counted.
 11. A change of the maximum that's refused, or that gives the maximum that I already have, changes nothing.
 12. A change of the maximum never raises the center.
+13. `no_gain` never takes the center below the wave's low side.
 
 ## Other rules that a user would notice
 - A row of `shed_after` idle intervals starts again even at the minimum, where it sheds nothing. That shows only if a raised maximum then lifts the advice.
@@ -25,6 +26,7 @@
 - The allowance for a drift works both ways, so a drift alone doesn't give `fewer_is_better` either. A drifting plateau can still be shrunk by `no_gain`.
 - `no_gain` needs throughput that doesn't follow the wave's rhythm, even late. So a pool whose response is one interval late keeps its workers, and so does one with a clear background load in that rhythm.
 - One move is at least one worker, and at most half of the center. A center of 1 can rise to 2, and `fall_undone` can double the center, or do more after a cut.
+- The wave's low side cuts a `no_gain` short as a bound does. The next move's length goes by the whole stride.
 - Taking a rise or a fall back counts as a turn, so each new try goes at most half as far as that move really went, down to half a wobble or one worker.
 - With `rise_undone` or `fall_in_doubt`, the confidence is still that of the latest measurement, which has no say in it.
 - The wave turns over after `fall_undone`, as after any finding, and not after `rise_undone` or `fall_in_doubt`.

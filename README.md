@@ -58,7 +58,7 @@ These things can mislead it, which the reports can't settle and no setting cures
 |-|-|
 | `more_is_better` | Rose. |
 | `fewer_is_better` | Fell. |
-| `no_gain` | Fell, since long, quiet measurements showed that more workers add nothing. |
+| `no_gain` | Fell, since long, quiet measurements showed that more workers add nothing. It goes no lower than the wave's low side. |
 | `rise_undone` | Went back to where it stood before the last rise, which cost more than half of the throughput. If a lower maximum had already cut it that far, it stayed. |
 | `fall_in_doubt` | Stayed, after a fall that cost more than half of the throughput. The wave now reaches the old count, if the maximum allows. |
 | `fall_undone` | Went back to where it stood before that fall, or as near as the maximum allows, since more workers were clearly better. |
@@ -70,6 +70,8 @@ These things can mislead it, which the reports can't settle and no setting cures
 | `shed`, `restored` | Stayed. The interval was left out, and the count was lowered or raised again. These come only with `shed_after`. |
 
 On a simulated smooth peak at 4 to 400 workers, with 5% noise in each interval, it took about 500 intervals to get within a tenth of the best throughput, and then averaged 97% to 99% of it. With 20% noise that took a few thousand intervals, and with 40% it often never got there. Longer intervals or a wider wave help then.
+
+**A flat pool shrinks slowly.** The reports can't show what lies below the wave, so each `no_gain` goes down by one wobble at most. The first takes at least 1,536 counted intervals, and each later one at least 512. So halving a flat pool takes about 4,600 with the usual wave, and 8,700 with a `wobble_percent` of 5, or more if it's noisy.
 
 ## Changing the maximum
 Call `set_max_workers` between any two reports, as often as you like, and what was learned is kept. It takes any count from `min_workers` up. For a lower one it fails with `max_below_min`, and changes nothing.
@@ -219,6 +221,7 @@ These hold for every history of reports and changes of the maximum.
 - The third like finding in a row moves the center, and so does each one after it, unless a bound is in the way. The only other moves are those that take one back.
 - So, while the maximum isn't changed, the center stays put for the first 95 counted intervals. For 95 after a move, it goes the other way only to take a move back. For 95 after going back, it stays put.
 - A move is at most half of the center, except that a center of 1 can rise to 2, and `fall_undone` can go further.
+- `no_gain` never takes the center below the wave's low side.
 
 **Costly moves**
 - A costly rise gets `rise_undone` at the 32nd counted interval after it, and nothing else does. The center goes back to where it stood, or stays if it was cut below that.

@@ -386,9 +386,7 @@ pub fn Climber.report(edit self, interval: Interval) -> Advice {
   // Nothing is known of the counts below the wave, so `no_gain` stops at its low side.
   spec wobble = max(1, old @center * old @wobble_percent / 100)
 
-  claim if result.reason is :no_gain {
-    @center >= max(old @center - wobble, (old @center + 1) / 2)
-  }
+  claim if result.reason is :no_gain { @center >= max(old @center - wobble, (old @center + 1) / 2) }
 
   // The confidence is a score from 0 to 1, and never NaN. The reason agrees with it.
   claim 0.0 <= result.confidence <= 1.0 and result.confidence == @confidence
@@ -520,8 +518,13 @@ fn Climber.follow(edit self, reading: Reading) -> Reason {
   if direction == :down and @center == @min_workers { return :at_minimum }
 
   distance = @stride.next(direction, @center, @wobble(), reading.steepness)
+  if reading.finding == :flat {
+    // The plateau is only known to reach the wave's low side.
+    @center = max(@toward(:down, distance), @workers_on(:low))
+    return :no_gain
+  }
+
   @center = @toward(direction, distance)
-  if reading.finding == :flat { return :no_gain }
   if direction == :up { :more_is_better } else { :fewer_is_better }
 }
 

@@ -117,7 +117,7 @@ test "it crosses a plateau to a peak at fewer workers" {
   var rng = random.new(each(1..=4)), climber = starting_at(100)
   history = run(
     edit climber,
-    12_000,
+    24_000,
     (_, workers) => max(ridge(10, workers), 4e6) * (1.0 + 0.03 * rng.normal()),
   )
   expect history.any(advice => advice.reason == :no_gain)

@@ -17,28 +17,41 @@ fn ledge(limit: Int, workers: Int) -> F64 {
   if workers >= limit { F64(1_000_000 / workers) } else { 0.0 }
 }
 
-test "a fall that deadlocks the pool doesn't stop it for good" {
+test "a plateau that ends in a deadlock doesn't stop the pool" {
   var climber = up_to_256(start: 256)
   history = run(edit climber, 20_000, (_, workers) => plateau(24, workers))
-  expect history[7166].center == 26 and history[7167].center == 21
-  expect history[7199].center == 21 and history[7199].reason == :fall_in_doubt
-  expect history[7199..7231].all(advice => advice.workers is 19 | 26)
-  expect history[7231].center == 26 and history[7231].reason == :fall_undone
-  expect history[7231].confidence > 0.5 and history[7231..7327].all(advice => advice.center == 26)
-  expect history[7327..].first_where(advice => advice.center != 26)?.center is some(24 | 25)
+  expect history.all(advice => advice.center >= 24)
 
   // Each advice is run in the interval after it.
   ran = history[7167..19_999]
   expect ran.sum(advice => plateau(24, advice.workers)) >= 1800.0 * F64(ran.size)
 }
 
+// Its limit goes up just as `no_gain` lowers the center from 50.
+fn moving_limit(at: Int, workers: Int) -> F64 {
+  plateau(if at < 1536 { 24 } else { 50 }, workers)
+}
+
+test "a fall that deadlocks the pool doesn't stop it for good" {
+  var climber = up_to_256(start: 50)
+  history = run(edit climber, 1600, moving_limit)
+  expect history[1534].center == 50 and history[1535].center == 45
+  expect history[1567].center == 45 and history[1567].reason == :fall_in_doubt
+  expect history[1567..1599].all(advice => advice.workers is 41 | 50)
+  expect history[1599].center == 50 and history[1599].reason == :fall_undone
+  expect history[1599].confidence > 0.5
+
+  later = run(edit climber, 1536, (_, workers) => plateau(24, workers))
+  expect later[..1535].all(advice => advice.center == 50) and later[1535].center == 48
+}
+
 test "idle and unapplied intervals change nothing before, in or after a doubt" {
-  var plain = up_to_256(start: 256), interrupted = up_to_256(start: 256)
-  for expected in run(edit plain, 20_000, (_, workers) => plateau(24, workers)) {
+  var plain = up_to_256(start: 50), interrupted = up_to_256(start: 50)
+  for at, expected in run(edit plain, 20_000, moving_limit) {
     workers = interrupted.workers()
     _ = interrupted.report(Interval { completed: 0, backlog: 0, workers })
     _ = interrupted.report(Interval { completed: 0, backlog: 100, workers: workers + 1 })
-    expect run(edit interrupted, 1, (_, ran) => plateau(24, ran)) == [expected]
+    expect run(edit interrupted, 1, (_, ran) => moving_limit(at, ran)) == [expected]
   }
 }
 

@@ -22,6 +22,23 @@ test "a sharded pool keeps the throughput of its best plateau" {
   expect work_per_second(sharded(wobble_percent: each(10, 5))[10_000..]) >= 60_000.0
 }
 
+// README.md gives these figures.
+test "a flat pool is halved in thousands of intervals" {
+  (wobble_percent, intervals) = each((10, 4608), (5, 8704))
+  var climber =
+    Climber.new(Settings { min_workers: 1, max_workers: 1000, start: 200, wobble_percent })
+  history = run(edit climber, intervals, (_, _) => 1000.0)
+  expect history[intervals - 2].center > 100 >= history[intervals - 1].center
+}
+
+test "short steps down a plateau don't shorten the next fewer_is_better" {
+  var climber = Climber.new(Settings { min_workers: 1, max_workers: 1000, start: 100 })
+  expect run(edit climber, 2048, (_, _) => 1e4)[2047].center == 81
+
+  // The strides were 10 and 18, though the second stopped after 9.
+  expect run(edit climber, 96, (_, workers) => 1e6 / F64(workers))[95].center == 81 - 36
+}
+
 type Start = Int where 2 <= it <= 400
 type Percent = Int where 1 <= it <= 99
 
