@@ -1,6 +1,7 @@
 // Doubts in which the old center doesn't work either.
 import climber { Climber, Settings }
-import ./pools { run }
+import random
+import ./pools { Wobble, run }
 
 fn starting_at(start: Int, wobble_percent: Int = 10) -> Climber {
   Climber.new(Settings { min_workers: 1, max_workers: 1000, start, wobble_percent })
@@ -33,4 +34,81 @@ test "so does one whose limits come in the middle of a descent" {
   })
 
   expect at_work >= 400
+}
+
+type Start = Int where 4 <= it <= 400
+type Margin = Int where 0 <= it <= 40
+
+test "no pool that works at its first count is left stopped, between any two limits" (
+  start: Start,
+  below: Margin,
+  above: Margin,
+  wobble_percent: Wobble,
+  gains_from_more: Bool,
+) {
+  var climber = starting_at(start, wobble_percent), stopped_for = 0
+  first = climber.workers()
+  _ = run(edit climber, 2048, (_, workers) => {
+    is_working = first - below <= workers <= first + above
+
+    // That's a round to see what a fall cost, one for the old center, and one for another count.
+    stopped_for = if is_working { 0 } else { stopped_for + 1 }
+    expect stopped_for <= 96
+    if not is_working {
+      0.0
+    } else if gains_from_more {
+      100.0 * F64(workers)
+    } else {
+      1e6 / F64(workers)
+    }
+  })
+}
+
+// What the counts that don't work still complete.
+table Trickle | jobs: F64 | per_worker: F64 {
+  nothing     | 0.0       | 0.0
+  level       | 10_000.0  | 0.0
+  rising      | 10_000.0  | 10.0
+  falling     | 10_000.0  | -10.0
+}
+
+test "whatever the other counts do, a doubt leads back to the one that still works" (
+  start: Start,
+  wobble_percent: Wobble,
+  trickle: Trickle,
+  is_noisy: Bool,
+  keeps_high_side: Bool,
+  seed: u32,
+) {
+  var climber = starting_at(start, wobble_percent), rng = random.new(seed)
+  ran = run(edit climber, 96, (_, workers) => 1e9 / F64(workers))[..4].map(advice => advice.workers)
+  (low, high) = (ran[2], ran[0])
+
+  // Where fewer do better, the first finding ends the doubt, so it tries only the better side.
+  works = if keeps_high_side and trickle != :falling { high } else { low }
+  history = run(edit climber, 192, (_, workers) => {
+    jobs = if workers == works {
+      1e9 / F64(workers)
+    } else {
+      trickle.jobs + trickle.per_worker * F64(workers)
+    }
+
+    if is_noisy { jobs * (1.0 + 0.02 * rng.normal()) } else { jobs }
+  })
+
+  if history[31].reason == :fall_in_doubt {
+    expect history[31..].any(advice => advice.workers == works)
+    expect climber.center >= start or history.any(advice => advice.reason == :fall_undone)
+  }
+}
+
+test "after an outage of any length, the old center comes back with its first whole round" {
+  outage = each(32..=200)
+  var climber = starting_at(50)
+  _ = run(edit climber, 96, (_, workers) => 10_000.0 - 100.0 * F64(workers))
+  history = run(edit climber, outage.round_up(32) + 32, (at, workers) => {
+    if at >= outage and workers >= 50 { 1000.0 } else { 0.0 }
+  })
+
+  expect history[31].reason == :fall_in_doubt and climber.center == 50
 }
