@@ -1,7 +1,6 @@
 # Notes
 
 ## Open questions about the spec
-- Should a doubt outlast a maximum that keeps the old count out of reach? Today the wave goes as near to that count as rule 1 allows, and the first finding ends the doubt, as always. If that comes before the maximum is raised, the old count is never tried. Keeping the doubt would either hold the center still under a maximum that may never rise again, against rule 5, or need rules for moves during a doubt.
 - Should the center climb through a resize cost that outweighs the response? Today it stays where it is, as in a pool that completes `100w`, and 40% less after adding workers. Going by the intervals after no resize would climb there. But it would also drive a pool to its maximum if its pauses fall between those intervals, which rule 5 forbids.
 
 ## Rules that must always hold
@@ -11,7 +10,7 @@
 4. The center never rises while the response is lost in noise, which is when the confidence is one half or less. It doesn't even do so to take a fall back, and it never rises for a steady drift alone, however long a change of count takes. The one exception for a drift is a slow pool that's idle after every second counted interval, which can't be told from a prompt one. README.md gives that limit.
 5. When the response is clear, the center goes to the count with the most throughput, and follows it when the workload changes or drifts. Throughput is total work over total time, however the time is spread over the intervals. The center follows what workers add to that, and not what a resize costs within its first interval.
 6. A rise that costs more than half of my throughput is taken back after 32 counted intervals, whatever else they showed. Rules 1 to 4 hold meanwhile, so a center that was cut to where it stood, or below, stays there.
-7. After a fall that costs more than half of my throughput, the count that worked is tried again, and I get it back as soon as it's clearly better. Rules 1 to 4 hold throughout the doubt, so both go only as far as my maximum allows at the time.
+7. After a fall that costs more than half of my throughput, a count that worked is really run again, and I get my old center back as soon as that count, or the old center, is clearly better. Rules 1 to 4 hold throughout the doubt, so both go only as far as my maximum allows at the time. The first finding ends a doubt, even if the maximum kept those counts out of reach.
 8. The advice is always from my minimum to the full count, which is what the wave advises. It's lower only with `shed_after`.
 9. When work has waited for three applied intervals in a row, I'm advised the full count.
 10. Shedding never changes what's learned. The counted intervals of any history get exactly the advice that they'd get by themselves, with the same changes of the maximum and without `shed_after`. Idle and `restored` intervals aren't counted.
@@ -29,6 +28,7 @@
 - The wave's low side cuts a `no_gain` short as a bound does. The next move's length goes by the whole stride.
 - Taking a rise or a fall back counts as a turn, so each new try goes at most half as far as that move really went, down to half a wobble or one worker.
 - With `rise_undone` or `fall_in_doubt`, the confidence is still that of the latest measurement, which has no say in it.
+- A doubt's trial can put the wave's high side at or below the center. If the fall was so short that the old low side is still on the wave, the old high side gets its trials too.
 - The wave turns over after `fall_undone`, as after any finding, and not after `rise_undone` or `fall_in_doubt`.
 - The wave goes on while the response is lost in noise, so the count still wobbles above the center. A bound cuts the wave short on that side.
 - An idle pool is shrunk only with `shed_after`. Either way, what was measured before still counts when the backlog returns.

@@ -60,7 +60,7 @@ These things can mislead it, which the reports can't settle and no setting cures
 | `fewer_is_better` | Fell. |
 | `no_gain` | Fell, since long, quiet measurements showed that more workers add nothing. It goes no lower than the wave's low side. |
 | `rise_undone` | Went back to where it stood before the last rise, which cost more than half of the throughput. If a lower maximum had already cut it that far, it stayed. |
-| `fall_in_doubt` | Stayed, after a fall that cost more than half of the throughput. The wave now reaches the old count, if the maximum allows. |
+| `fall_in_doubt` | Stayed, after a fall that cost more than half of the throughput. The wave now tries the old counts, if the maximum allows. |
 | `fall_undone` | Went back to where it stood before that fall, or as near as the maximum allows, since more workers were clearly better. |
 | `measuring` | Stayed. A measurement is made every 32 intervals, from up to the last 512. |
 | `confirming` | Stayed, while a finding is checked with the wave turned upside down. |
@@ -174,15 +174,17 @@ The reports can't tell a limit, such as a deadlock above 20 workers, from an out
 After each `fewer_is_better` or `no_gain`, throughput is compared in the same way. But the center never rises while the response is lost in noise, so the old count has to show that it's better:
 - If throughput fell to less than half, the 32nd report gives `fall_in_doubt`, whatever else those intervals showed. The center stays, and all findings and measurements are forgotten.
 - From that report on, the wave's high side is the count where the center stood before the fall, if that's higher than usual.
+- If that doesn't help, the two counts that really ran before the fall take turns for a **trial**, the lower first. A trial puts one on the high side for the last five of a measurement's 32 intervals. If it does better than the count that was there, it stays, and that count waits for a trial of its own.
+- The first 32 intervals have a trial only if the high side is doing worse than the low side. Later ones have a trial unless it's doing more than twice as well.
 - The first finding ends the doubt, and the usual wave returns. A measurement that's lost in noise doesn't end it, so a doubt lasts as long as the pool completes nothing.
-- If that finding is that more is better, the center goes straight back, however far that is, with `fall_undone`. This needs no confirming. The next fall needs three new findings, and is shortened as a retried rise is.
+- If that finding is that more is better, the center goes straight back to where it stood, however far that is, with `fall_undone`. It does so whichever count was on the high side, since its old wave runs both of the old ones. This needs no confirming. The next fall needs three new findings, and is shortened as a retried rise is.
 - Any other finding leaves the center where it is, and is the first of a new row.
 
 Going back, by `fall_undone` or `rise_undone`, is never itself doubted or taken back. [A lower maximum](#changing-the-maximum) can cut either short.
 
-The center is back 64 counted intervals after the fall at the soonest, and the limit is tried again and again, at a cost each time. One finding decides, so background load in the wave's rhythm can end a doubt wrongly, in either direction.
+The center is back 64 counted intervals after the fall at the soonest, or about 128 if it takes a trial, and the limit is tried again and again, at a cost each time. One finding decides, so background load in the wave's rhythm can end a doubt wrongly, in either direction.
 
-**This doesn't rescue a pool that starts below such a limit, that collapses with no fall just before, or that stays stuck when it gets its workers back.** The old count is run for just two counted intervals at a time, so the pool has to recover at once. If you know of a limit, keep `min_workers` at a count that's safe.
+**This doesn't rescue a pool that starts below such a limit, that collapses with no fall just before, or that stays stuck when it gets its workers back.** An old count is run for just two counted intervals at a time, so the pool has to recover at once. If you know of a limit, keep `min_workers` at a count that's safe.
 
 ## What a resize costs
 Starting or stopping workers may cost some work or time. The wave holds each count for two intervals, and the second is **settled**: it ran the same count as the counted interval before it. A response is believed only if the settled intervals show it by themselves, and all the intervals together show it too. So a cost that's over within the first interval at the new count doesn't pass for a response, however large it is.
@@ -210,7 +212,7 @@ These hold for every history of reports and changes of the maximum.
 
 **The advice**
 - It's from your minimum to the full count, which is never above your latest maximum. Without `shed_after`, it's the full count.
-- The full count is one wobble above or below the center, unless a bound or half of the center comes first. In a doubt, its high side reaches the old center, as far as the maximum allows.
+- The full count is one wobble above or below the center, unless a bound or half of the center comes first. In a doubt, its high side reaches the old center, or is one of the two counts from before the fall, as far as the maximum allows.
 - An unapplied interval changes nothing. Without `shed_after`, nor does an idle one.
 - `Climber.new` refuses just the settings that are out of range, and no call panics.
 
@@ -226,7 +228,7 @@ These hold for every history of reports and changes of the maximum.
 **Costly moves**
 - A costly rise gets `rise_undone` at the 32nd counted interval after it, and nothing else does. The center goes back to where it stood, or stays if it was cut below that.
 - A costly fall gets `fall_in_doubt` in the same way, and the center stays. Both forget all findings and measurements.
-- A doubt lasts until the next finding. Of any four counted intervals in it, with no change between them, at least one runs the old count or more, as far as the maximum allows.
+- A doubt lasts until the next finding. Of any four counted intervals in it, with no change between them, at least one runs the old center or more, or else the old wave's low side, as far as the maximum allows. When each count gets its trial is only tested.
 - If that finding is for more workers, and the center is below the maximum, it gives `fall_undone`. The center goes back to where it stood, as far as the maximum allows. Otherwise the finding is the first of a new row.
 
 **Changing the maximum**
@@ -244,6 +246,7 @@ These hold for every history of reports and changes of the maximum.
 - That the center finds and follows the peak, on simulated pools with random noise, drift, stalls, deadlocks, queues and background load in many rhythms. Bursts on a timer are tested only in pools that apply their advice at once. Smooth swells are also tested in one that takes three intervals.
 - That a steady drift alone doesn't raise the center or take a fall back, and that a stronger slope is still climbed, with changes of count that take up to 12 intervals. Nor does a drift raise it when the maximum is cut like clockwork.
 - That the center follows total work over total time, with pauses on a timer or at random, and that what a resize costs isn't taken for a response.
+- That a doubt runs a count that worked, and gets the pool back to work, with limits on one side of it or on both.
 - That a response with a fixed delay isn't taken for `no_gain`.
 - Which unclear measurements break a row of findings, and when the reason is `confirming`, `at_maximum` or `at_minimum`. These are compared with a plain model.
 - How many workers shedding saves and how much work it keeps waiting, on simulated queues.

@@ -9,6 +9,7 @@
 
 pub module
 
+import ./doubt { Doubt }
 import ./response { Reading, Record }
 import ./shedder { Shedder }
 import ./streak { Streak }
@@ -98,7 +99,9 @@ pub data Advice {
 internal data Move {
   direction: Direction,  // A cut can put the center below `from`, even after a rise.
   from: Int,             // Where the center stood. The maximum may have been cut below this since.
-  before: Tally,         // The round that led up to it.
+  low: Int,              // The two sides of the wave that it had there.
+  high: Int,
+  before: Tally,  // The round that led up to it.
 }
 
 pub type Climber {
@@ -114,24 +117,26 @@ pub type Climber {
   internal readonly streak: Streak = Streak.new(),
   internal readonly round: Tally = Tally.new(),
   internal readonly move: Move? = none,
-  // While a fall is in doubt, where the center stood before it. A cut leaves this alone, so that
-  // the count that worked is tried again once the maximum allows it.
-  internal readonly doubt: Int? = none,
+  internal readonly doubt: Doubt? = none,
 }
   claim 1 <= @min_workers <= @center <= @max_workers
   claim 1 <= @wobble_percent <= 100
   claim 0.0 <= @confidence <= 1.0
   claim @round.intervals == @record.beats_in_round
   claim if @move is some(move) {
-    @min_workers <= move.from
+    @min_workers <= move.low <= move.from <= move.high
       and if move.direction is :up {
         @center - move.from <= max(1, move.from / 2)
       } else {
         @center < move.from
       }
   }
-  claim if @doubt is some(from) {
-    @center < from and @move is none and @streak.findings.is_empty()
+  claim if @doubt is some(doubt) {
+    @center < doubt.from
+      and @min_workers <= doubt.low
+      and doubt.from <= doubt.high
+      and @move is none
+      and @streak.findings.is_empty()
   }
   claim if @shedder.lowered is some(workers) { @min_workers <= workers < @full_count() }
 
@@ -179,11 +184,13 @@ internal fn Climber.full_count(self) -> Int {
   claim @min_workers <= result <= @max_workers
 
   // It's one wobble from the center on the wave's side, unless a bound or half of the center comes
-  // first. In a doubt, the high side reaches at least the old center, or else the maximum.
+  // first. In a doubt, the high side reaches at least the old center, or is a count from before the
+  // fall, unless the maximum comes first.
   spec wobble = max(1, @center * @wobble_percent / 100)
 
   claim if @wave.side() is :high {
-    result == min(max(@center + wobble, @doubt else @center), @max_workers)
+    result
+      == min(@doubt?.old_side() else max(@center + wobble, @doubt?.from else @center), @max_workers)
   } else {
     result == max(max(@center - wobble, (@center + 1) / 2), @min_workers)
   }
@@ -360,11 +367,26 @@ pub fn Climber.report(edit self, interval: Interval) -> Advice {
   spec was_in_doubt = old @doubt is not none
 
   claim if result.reason is :fall_in_doubt {
-    not was_in_doubt and old @move is some(fall) and @doubt == some(fall.from)
+    not was_in_doubt
+      and old @move is some(fall)
+      and @doubt is some(doubt)
+      and doubt.from == fall.from
+      and doubt.high == fall.high
+      and doubt.low == (if fall.low > @workers_on(:low) { fall.low } else { fall.high })
+      and doubt.old_side() is none
   } else if is_finding or result.reason is :fall_undone {
     @doubt is none
   } else {
-    @doubt == old @doubt
+    @doubt?.from == (old @doubt)?.from
+      and @doubt?.low == (old @doubt)?.low
+      and @doubt?.high == (old @doubt)?.high
+  }
+
+  // A move remembers the two counts that the wave ran before it.
+  claim if result.reason is :more_is_better | :fewer_is_better | :no_gain {
+    @move is some(move)
+      and move.low == (old self).workers_on(:low)
+      and move.high == (old self).workers_on(:high)
   }
 
   claim if was_in_doubt and is_finding {
@@ -378,7 +400,7 @@ pub fn Climber.report(edit self, interval: Interval) -> Advice {
   // One move, even one that takes a rise back, is at most half of the center, or one worker.
   // Taking a fall back goes to where the center stood, however far that is, or else to the maximum.
   claim if result.reason is :fall_undone {
-    old @doubt is some(stood) and @center == min(stood, @max_workers)
+    old @doubt is some(doubt) and @center == min(doubt.from, @max_workers)
   } else {
     (@center - old @center).abs() <= max(1, old @center / 2)
   }
@@ -420,6 +442,7 @@ pub fn Climber.report(edit self, interval: Interval) -> Advice {
   is_round_over = @record.add(@wave.side(), interval.workers, F64(interval.completed), seconds)
   @round.add(interval.completed, interval.length)
   @wave.advance()
+  if edit @doubt is some(doubt) { doubt.advance(@record) }
   if not is_round_over { return @advice(:measuring) }
 
   round = replace(edit @round, Tally.new())
@@ -436,14 +459,18 @@ pub fn Climber.report(edit self, interval: Interval) -> Advice {
 
     // Going back would be a rise, so the old count first has to show that it's better.
     @forget()
-    @doubt = move.from
+
+    // After a short fall the old low side may still be on the wave, and then it needs no trial.
+    low = if move.low > @workers_on(:low) { move.low } else { move.high }
+    @doubt = Doubt.new(move.from, low, move.high)
     return @advice(:fall_in_doubt)
   }
 
-  from = @center
+  (from, low, high) = (@center, @workers_on(:low), @workers_on(:high))
   reason = @follow(reading)
   if @center != from and reason != :fall_undone {
-    @move = Move { direction: if @center > from { :up } else { :down }, from, before: round }
+    direction: Direction = if @center > from { :up } else { :down }
+    @move = Move { direction, from, low, high, before: round }
   }
 
   @advice(reason)
@@ -462,7 +489,7 @@ internal spec fn Climber.has_learned_as(self, other: Climber) -> Bool {
     and identical(@streak, other.streak)
     and identical(@round, other.round)
     and identical(@move, other.move)
-    and @doubt == other.doubt
+    and identical(@doubt, other.doubt)
 }
 
 // Takes the last move back, or as much of it as a cut has left.
@@ -505,8 +532,8 @@ fn Climber.follow(edit self, reading: Reading) -> Reason {
   @wave.turn_over()
 
   // Any finding ends a doubt, even if a cut has left no room to go back.
-  if @doubt.take() is some(from) and direction == :up and @center < @max_workers {
-    @go_back(:up, min(from, @max_workers))
+  if @doubt.take() is some(doubt) and direction == :up and @center < @max_workers {
+    @go_back(:up, min(doubt.from, @max_workers))
     return :fall_undone
   }
 
@@ -537,7 +564,11 @@ fn Climber.wobble(self) -> Int { max(1, Int(i128(@center) * @wobble_percent / 10
 
 fn Climber.workers_on(self, side: Side) -> Int {
   match side {
-    :high => max(@toward(:up, @wobble()), min(@doubt else @center, @max_workers))
+    :high => {
+      usual = @toward(:up, @wobble())
+      doubt = @doubt else return usual
+      min(doubt.old_side() else max(usual, doubt.from), @max_workers)
+    }
     // A side with almost no workers would lose to the other, however far past the peak that was.
     :low => @toward(:down, min(@wobble(), max(1, @center / 2)))
   }

@@ -184,7 +184,7 @@ pub fn judges_costly_moves(
     } else if reason is :more_is_better {
       last.reason is :rise_undone and last.center == from
     } else {
-      last.reason is :fall_in_doubt and last.center == to and climber.doubt == some(from)
+      last.reason is :fall_in_doubt and last.center == to and climber.doubt?.from == some(from)
     }
   )
 }
@@ -218,7 +218,7 @@ pub fn judges_across_changes(edit climber: Climber, first: Interval, later: [Ste
           } else {
             advice.reason is :fall_in_doubt
               and advice.center == center
-              and climber.doubt == some(from)
+              and climber.doubt?.from == some(from)
           }
         }
 
@@ -231,16 +231,17 @@ pub fn judges_across_changes(edit climber: Climber, first: Interval, later: [Ste
   true
 }
 
-// However long a doubt lasts, the wave reaches the old center in every four counted intervals, or
-// the maximum if that was cut below it.
+// However long a doubt lasts, in every four counted intervals the wave reaches the old center, or
+// runs the very count of its old low side. Each goes only as far as the maximum.
 pub fn retries_old_count(edit climber: Climber, intervals: [Interval; 4]) -> Bool {
   require is_at_full_count(climber)
 
   claim result
 
-  from = climber.doubt else return true
+  doubt = copy climber.doubt else return true
   for interval in intervals {
-    if climber.workers() >= min(from, climber.max_workers) { return true }
+    if climber.workers() >= min(doubt.from, climber.max_workers) { return true }
+    if climber.workers() == min(doubt.low, climber.max_workers) { return true }
     _ = count(edit climber, interval)
     if climber.doubt is none { return true }
   }
@@ -256,7 +257,7 @@ pub fn goes_all_the_way_back(settings: Settings, intervals: [Interval]) -> Bool 
   // Settings that are refused have no history.
   var climber = Climber.new(settings) catch _ { return true }
   for interval in intervals {
-    invariant (climber.doubt else climber.center) <= climber.max_workers
+    invariant (climber.doubt?.from else climber.center) <= climber.max_workers
     invariant if climber.move is some(move) {
       move.from <= climber.max_workers and (move.direction is :up) == (move.from < climber.center)
     }
@@ -267,7 +268,7 @@ pub fn goes_all_the_way_back(settings: Settings, intervals: [Interval]) -> Bool 
       return false
     }
 
-    if climber.doubt is some(from) and from > climber.max_workers { return false }
+    if climber.doubt is some(doubt) and doubt.from > climber.max_workers { return false }
   }
 
   true

@@ -108,6 +108,13 @@ pub fn Record.add(edit self, side: Side, workers: Int, completed: F64, seconds: 
 // Notes that the count wasn't held between the last beat and the next, even if the wave holds it.
 pub fn Record.interrupt(edit self) { @open_cycle.is_interrupted = true }
 
+// Total work over total time on one side of the wave, in so many of the latest whole cycles.
+pub fn Record.throughput(self, side: Side, cycles: Size) -> F64 {
+  beats =
+    @cycles.last_items(cycles).flat_map(cycle => cycle.beats.filter(beat => beat.side == side))
+  beats.sum(beat => beat.completed) / beats.sum(beat => beat.seconds)
+}
+
 // `depth` is the wave's (high - low) / (high + low). The shortest window with a clear response
 // decides, since the workload may have changed during a longer one.
 pub fn Record.read(self, depth: F64) -> Reading {

@@ -112,3 +112,42 @@ test "after an outage of any length, the old center comes back with its first wh
 
   expect history[31].reason == :fall_in_doubt and climber.center == 50
 }
+
+// The counts of each round after `fall_in_doubt`, in a pool that fell from 50 and ran 45 and 55.
+fn rounds_in_doubt(rounds: Size, throughput: fn(Int) -> F64) -> List<List<Int>> {
+  var climber = starting_at(50), ran = List<Int>()
+  _ = run(edit climber, 96, (_, workers) => 10_000.0 - 100.0 * F64(workers))
+  expect run(edit climber, 32, (_, _) => 0.0)[31].reason == :fall_in_doubt
+  _ = run(edit climber, 32 * rounds, (_, workers) => {
+    ran.push(workers)
+    throughput(workers)
+  })
+
+  ran.chunks(32).map(round => Set.of(round).keys().sorted())
+}
+
+test "the old sides take turns for a trial, from a doubt's second round" {
+  expect rounds_in_doubt(5, _ => 0.0)
+    == [[41, 50], [41, 45, 50], [41, 50, 55], [41, 45, 50], [41, 50, 55]]
+}
+
+test "a count that does better in its trial stays, until it has taken the fall back" {
+  expect rounds_in_doubt(4, workers => if workers == 45 { 5000.0 } else { 0.0 })
+    == [[41, 50], [41, 45, 50], [41, 45], [45, 55]]
+}
+
+test "a count that worked is run before a finding for fewer ends the doubt" {
+  expect rounds_in_doubt(2, workers => 6000.0 - 100.0 * F64(workers)) == [[41, 45, 50], [41, 49]]
+}
+
+test "a trial stays within a cut, and gets its count back when that's lifted" {
+  var climber = starting_at(50)
+  _ = run(edit climber, 96, (_, workers) => 10_000.0 - 100.0 * F64(workers))
+  climber.set_max_workers(52)
+  needs_55 = run(edit climber, 320, (_, workers) => if workers >= 55 { 5000.0 } else { 0.0 })
+  expect needs_55.map(advice => advice.workers).max() == some(52) and climber.center == 45
+
+  climber.set_max_workers(1000)
+  expect run(edit climber, 96, (_, workers) => if workers >= 55 { 5000.0 } else { 0.0 })
+    .any(advice => advice.reason == :fall_undone)
+}

@@ -109,7 +109,7 @@ test "a finding for fewer workers ends a doubt, and is the first of a new row" {
 test "a flat finding ends a doubt too" {
   var climber = just_fallen()
   history = run(edit climber, 32 + 512 + 4, (_, _) => 1000.0)
-  expect counts(history[539..543]) == [41, 50] and history[543].reason == :confirming
+  expect counts(history[511..538]) == [41, 50] and history[543].reason == :confirming
   expect counts(history[543..]) == [41, 49]
 }
 

@@ -16,18 +16,15 @@ fn in_the_middle() -> Climber {
   Climber.new(Settings { min_workers: 30, max_workers: 80, start: 50 })
 }
 
-// A bound cuts one side of the wave short, so the center itself may be either side.
-fn is_high(workers: Int, center: Int, max_workers: Int) -> Bool {
-  workers > center or workers == max_workers
-}
+// A bound or a doubt can put the high side anywhere above the low one.
+fn is_high(workers: Int, center: Int) -> Bool { workers > max(center - center / 10, 30) }
 
 // Returns the advice that ends the round.
 fn run_round(edit climber: Climber, round: Round, usual_jobs: Int = 10_000) -> Advice {
   center = climber.center
-  max_workers = climber.max_workers
   history = run(edit climber, 32, (at, workers) => {
     extra = round.extra_in_each + if at < 2 { round.extra_in_one } else { 0 }
-    F64(if is_high(workers, center, max_workers) { usual_jobs + extra } else { usual_jobs })
+    F64(if is_high(workers, center) { usual_jobs + extra } else { usual_jobs })
   })
 
   expect history[..31].all(advice => advice.reason == :measuring and advice.center == center)
@@ -121,7 +118,7 @@ fn expect_as_modeled(stretches: [Stretch], maxima: [Maximum] = []) {
     max_workers = climber.max_workers
     for _ in 0..times {
       center = climber.center
-      began_high = is_high(climber.workers(), center, max_workers)
+      began_high = is_high(climber.workers(), center)
       advice = run_round(edit climber, round, usual_jobs: if is_slow { 1000 } else { 10_000 })
       if has_risen_at_full_speed and is_slow {
         expect advice.reason == :rise_undone
@@ -136,7 +133,7 @@ fn expect_as_modeled(stretches: [Stretch], maxima: [Maximum] = []) {
       expect (advice.confidence > 0.5) == (round is :clear_up | :clear_down)
 
       // The wave turns over after each finding, and at no other time.
-      expect (is_high(advice.workers, advice.center, max_workers) == began_high)
+      expect (is_high(advice.workers, advice.center) == began_high)
         == (advice.reason is :lost_in_noise | :rise_undone | :fall_in_doubt)
       has_risen_at_full_speed = advice.reason is :more_is_better and not is_slow
       has_fallen_at_full_speed = advice.reason is :fewer_is_better | :no_gain and not is_slow
