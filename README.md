@@ -39,7 +39,7 @@ fn main() {
 | `Interval` | |
 |-|-|
 | `completed` | The work that was finished, in any unit. |
-| `backlog` | The work that was waiting: the least that you saw, or else what was left at the end. With `shed_after`, it must be in the same unit as `completed`. |
+| `backlog` | The work that was waiting: the least that you saw, or else what was left at the end. A queue that stalls needs the least, as is said below. With `shed_after`, it must be in the same unit as `completed`. |
 | `workers` | How many workers really ran. |
 | `length` | How long it lasted. Leave it out if all intervals are equally long. Throughput is total work over total time, so an interval with a long pause weighs as much as it lasted. |
 
@@ -50,6 +50,8 @@ These things can mislead it, which the reports can't settle and no setting cures
 **Keep background load out of the wave's rhythm.** Load whose period is that of the wave as your pool really runs it, unapplied intervals included, can pass for a response, and move the center far in either direction. That period is four intervals plus the delays of one change up and one down, so with a delay of three at each change it's ten. Of the periods from 3 to 30, only that one raises the center of such a pool. Choose an interval length that gives the wave another period than your timers have, or make it much longer than a resize, so that every advice is applied at once.
 
 **Make an interval long enough to take in your pauses.** A measurement can be as short as 32 intervals, and knows nothing of a pause that didn't come in it. So pauses that are rarer than that, and that grow with the count, can still take the center far past the peak. Long pauses are also loud noise, and can hold it still, most of all if they come in every fourth interval, or less often than every seventh.
+
+**If your queue is often idle and sometimes stalls, report the least backlog that you saw,** counting the moment before the interval's work arrived. Idle intervals teach it nothing, so a stall that leaves work waiting is counted while the quiet intervals around it aren't. The wave waits through those, so the stalls can keep falling on one side of it, and give the opposite of the true finding. A simulated queue that reported what was left at the end got `fewer_is_better`, though every worker pulled its weight, and its worst backlog grew from 5,000 to 173,000. With the least backlog it kept its workers.
 
 ## What it returns
 `Advice` has the `workers` to run next, the `center`, a `confidence` and a `reason`. The confidence is that of the latest measurement, from 0 to 1, and above one half the response is clear. It's a score, and not a probability.

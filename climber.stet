@@ -57,7 +57,8 @@ pub data Interval {
   // The work that was finished, in any unit, such as jobs or bytes.
   completed: Size,
   // The work that was waiting for a worker. Give the least that you saw during the interval, or
-  // else what was waiting at its end. With `shed_after`, it must be in the unit of `completed`.
+  // else what was waiting at its end. A queue that's often idle, and sometimes stalls, needs the
+  // least. With `shed_after`, it must be in the unit of `completed`.
   backlog: Size,
   // How many workers really ran.
   workers: Int,
