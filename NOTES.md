@@ -34,4 +34,4 @@
 - An idle pool is shrunk only with `shed_after`. Either way, what was measured before still counts when the backlog returns.
 - `shed` and `restored` come with the center and the confidence as they stood.
 - Advice that's never applied is repeated forever, so `max_workers` must be a count that the pool can reach. With `shed_after`, so must every count down to `min_workers`.
-- Background load with the wave's own period of four intervals holds the center still if it's stronger than the response. Another interval length gets around that. If intervals are left out now and then, such a load can occasionally move the center.
+- Background load with the wave's own period of four intervals can't make a row of findings by itself, and holds the center still if it's stronger than the response. But it can give a row its next finding, so one that begins during a climb or a descent can move the center once more. If intervals are left out now and then, it can occasionally move the center at other times.

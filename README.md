@@ -47,7 +47,9 @@ These things can mislead it, which the reports can't settle and no setting cures
 
 **Make an interval several times as long as a job.** Throughput that's more than one interval late can mislead the package. Throughput has to respond within the interval in which the count changed. If it lags by a whole interval the response is lost, and the center stays. If it lags by more than one and less than three, the response looks reversed, and the center runs away from the peak with full confidence. If it's spread over four intervals or more, as in a moving average, it can look flat, and the center then sinks to `min_workers`. So report each interval's own count of work, and not a smoothed one.
 
-**Keep background load out of the wave's rhythm.** Load whose period is that of the wave as your pool really runs it, unapplied intervals included, can pass for a response, and move the center far in either direction. That period is four intervals plus the delays of one change up and one down, so with a delay of three at each change it's ten. Of the periods from 3 to 30, only that one raises the center of such a pool. Choose an interval length that gives the wave another period than your timers have, or make it much longer than a resize, so that every advice is applied at once.
+**Keep background load out of the wave's rhythm.** Load whose period is that of the wave as your pool really runs it, unapplied intervals included, can pass for a response, and move the center far in either direction. That period is four intervals plus the delays of one change up and one down, so with a delay of three at each change it's ten. Of the periods from 3 to 30, only that one raises the center of such a pool. A period that's within a few percent of the wave's can do the same, most of all if resizes cost something. Choose an interval length that gives the wave another period than your timers have, or make it much longer than a resize, so that every advice is applied at once.
+
+Even then, load with a period of exactly four doesn't always hold the center still. During a climb or a descent one measurement is enough for the next move, and it can't tell such a load from a response. So one that begins then can move the center one more stride, such as from 65 to 85, and hold it there.
 
 **Make an interval long enough to take in your pauses.** A measurement can be as short as 32 intervals, and knows nothing of a pause that didn't come in it. So pauses that are rarer than that, and that grow with the count, can still take the center far past the peak. Long pauses are also loud noise, and can hold it still, most of all if they come in every fourth interval, or less often than every seventh.
 

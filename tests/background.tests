@@ -72,3 +72,11 @@ test "a background that copies the wave exactly doesn't move the center" {
     run(edit climber, 4000, (at, _) => if at % 4 is 1 | 2 { 1000.0 + swing } else { 1000.0 })
   expect history.all(advice => advice.center == 50)
 }
+
+// README.md gives this limit. A finding that follows a row moves the center by itself.
+test "a background that copies the wave can move the center once, if it begins during a climb" {
+  var climber = starting_at(50)
+  expect run(edit climber, 128, (_, workers) => 100.0 * F64(workers))[127].center == 65
+  history = run(edit climber, 4000, (at, _) => if at % 4 is 1 | 2 { 6500.0 } else { 4500.0 })
+  expect history[31..].all(advice => advice.center == 85)
+}
