@@ -43,6 +43,26 @@ test "it finds the top through noise" {
   expect history[3000..].all(advice => hill(40, advice.center) >= 0.95 * hill(40, 40))
 }
 
+test "through 5% noise, it soon gets near any peak, and keeps nearly all of its throughput" {
+  var rng = random.new(1), waits = List<Int>(), shares = List<F64>()
+  for best in [4, 12, 40, 120, 400] {
+    for _ in 0..8 {
+      var climber = starting_at(1)
+      history = run(edit climber, 4000, (_, workers) => {
+        100.0 * hill(best, workers) * (1.0 + 0.05 * rng.normal())
+      })
+
+      top = hill(best, best)
+      waits.push(
+        1 + (history.find_where(advice => hill(best, advice.center) >= 0.9 * top) else 4000)
+      )
+      shares.push(history[1999..3999].sum(advice => hill(best, advice.workers)) / 2000.0 / top)
+    }
+  }
+
+  expect waits.sum() <= 550 * waits.size and shares.sum() >= 0.97 * F64(shares.size)
+}
+
 test "it follows the peak when the workload changes" {
   var rng = random.new(each(1..=4)), climber = starting_at(1)
   for best in [20, 150, 8, 60] {
