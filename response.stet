@@ -7,8 +7,8 @@ import ./wave { Side, beats_per_cycle }
 // one hears a fainter response. The response has to be `margin` times as strong as its neighbors,
 // which is Student's t for a chance of 1 in 100,000 that noise alone points upward so clearly.
 //
-// Its settled cycles have to show the same response. They hold only half of its beats, so
-// `settled_margin` is for a chance of 1 in 1,000, with one cycle and one neighbor fewer.
+// Its settled cycles have to show the same response. They hold only half of its beats, so they get
+// the easier `settled_margin`, for a chance of 1 in 1,000 with one cycle and one neighbor fewer.
 table Window | cycles: Int | neighbors: Int | margin: F64 | settled_margin: F64 {
   shortest   | 8           | 7              | 10.2        | 5.3
   short      | 16          | 15             | 6.2         | 3.8
@@ -24,6 +24,10 @@ pub const beats_per_round = cycles_per_round * beats_per_cycle
 // A loud rhythm right beside the wave's spills into it. Most of that rhythm is then in the nearest
 // neighbor, where an average over all of them would understate it.
 const nearest_margin = 5.0
+
+// If the whole cycles show this many times the response of the settled ones, they may be clear only
+// for what a resize costs. The settled ones are then all the evidence, and need the full margin.
+const suspect_ratio = 1.5
 
 // Throughput is only called flat if a slope of this steepness would have stood out from the noise.
 const gentle_steepness = 0.2
@@ -130,12 +134,15 @@ pub fn Record.read(self, depth: F64) -> Reading {
 
     // A changing maximum can leave only enough of them for a shorter window's margin, or for none.
     fitting = Window.all.last_where(row => row.cycles - 1 <= settled.size) else continue
-    nearest = nearest_margin * nearest_neighbor(swings)
-    threshold = max(window.margin * noise(swings, window.neighbors), nearest)
-    settled_threshold = max(fitting.settled_margin * noise(settled, fitting.neighbors - 1), nearest)
-    drift = drift_allowance(cycles)
     response = average_contrast(swings)
     settled_response = average_contrast(settled)
+    is_suspect = response.abs() > suspect_ratio * settled_response.abs()
+    settled_margin = if is_suspect { fitting.margin } else { fitting.settled_margin }
+
+    nearest = nearest_margin * nearest_neighbor(swings)
+    threshold = max(window.margin * noise(swings, window.neighbors), nearest)
+    settled_threshold = max(settled_margin * noise(settled, fitting.neighbors - 1), nearest)
+    drift = drift_allowance(cycles)
 
     // What a resize costs can look like a response in the whole cycles, and a pause can fall
     // between the settled beats. So only what both show is believed.

@@ -208,7 +208,8 @@ test "one round agrees with two plain t-tests, a check of the nearest neighbor, 
 
   nearest = 5.0 * in_step.hypot(out_of_step)
   of_all = mean(contrasts) / (max(10.2 * standard_error(contrasts), nearest) + drift)
-  of_settled = mean(settled) / (max(5.3 * standard_error(settled), nearest) + drift)
+  margin = if mean(contrasts).abs() > 1.5 * mean(settled).abs() { 10.2 } else { 5.3 }
+  of_settled = mean(settled) / (max(margin * standard_error(settled), nearest) + drift)
 
   // This is the one that's nearer to 0, or 0 if they're on both sides of it.
   ratio = of_all.clamp(min(of_settled, 0.0), max(of_settled, 0.0))

@@ -132,6 +132,16 @@ test "a cost that's lost in the noise doesn't make a gentle slope look flat" {
   expect history.all(entry => entry.advice.center >= 50)
 }
 
+// One stray finding can take a fall back, or add a move to a climb.
+test "a large cost gives noise hardly more stray findings than it gets alone" {
+  var climber = starting_at(50), rng = random.new(1)
+  history = run_timed(edit climber, 5000 * 32, (_, workers, earlier) => Outcome {
+    completed: 1e4 * (1.0 + 0.02 * rng.normal() - Cost { to_drop: 0.4 }.of(workers, earlier)),
+  })
+
+  expect history.count(entry => entry.advice.reason == :confirming) <= 2
+}
+
 // README.md gives these two limits, and what to do about each.
 test "a cost that lasts two intervals passes for a response, unless the first is left out" {
   is_left_out = each(false, true)
