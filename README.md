@@ -45,9 +45,9 @@ fn main() {
 
 These things can mislead it, which the reports can't settle and no setting cures.
 
-**Make an interval several times as long as a job.** Throughput that's more than one interval late can mislead the package. Throughput has to respond within the interval in which the count changed. If it lags by a whole interval the response is lost, and the center stays. If it lags by more than one and less than three, the response looks reversed, and the center runs away from the peak with full confidence. If it's spread over four intervals or more, as in a moving average, it can look flat, and the center then sinks to `min_workers`. So report each interval's own count of work, and not a smoothed one.
+**Make an interval several times as long as a job.** Throughput that's more than one interval late can mislead the package. Throughput has to respond within the interval in which the count changed. If it lags by a whole interval the response is lost, and the center stays. If it lags by more than one and a half, and less than three, the response looks reversed, and the center runs away from the peak with full confidence. If it's spread over four intervals or more, as in a moving average, it can look flat, and the center then sinks to `min_workers`. So report each interval's own count of work, and not a smoothed one.
 
-**Keep background load out of the wave's rhythm.** Load whose period is that of the wave as your pool really runs it, unapplied intervals included, can pass for a response, and move the center far in either direction. That period is four intervals plus the delays of one change up and one down, so with a delay of three at each change it's ten. Of the periods from 3 to 30, only that one raises the center of such a pool. A period that's within a few percent of the wave's can do the same, most of all if resizes cost something. Choose an interval length that gives the wave another period than your timers have, or make it much longer than a resize, so that every advice is applied at once.
+**Keep background load out of the wave's rhythm.** Load whose period is that of the wave as your pool really runs it, unapplied intervals included, can pass for a response, and move the center far in either direction. That period is four intervals plus the delays of one change up and one down, so with a delay of three at each change it's ten. Of smooth swells with periods from 3 to 30, only that one raises the center of such a pool. A period that's within a few percent of the wave's can do the same, most of all if resizes cost something. Choose an interval length that gives the wave another period than your timers have, or make it much longer than a resize, so that every advice is applied at once.
 
 Even then, load with a period of exactly four doesn't always hold the center still. During a climb or a descent one measurement is enough for the next move, and it can't tell such a load from a response. So one that begins then can move the center one more stride, such as from 65 to 85, and hold it there.
 
@@ -101,7 +101,7 @@ The change takes effect at once. `workers()` gives the new count, and the next i
 
 **A center that's above the new maximum is cut down to it, and has to climb again.** Raising the maximum doesn't put it back, however short the cut was.
 
-A change isn't a report. It has no reason, isn't counted, neither adds to a row nor breaks one, and isn't judged as a move is. The confidence, the wave's place, the measurements and the findings carry on. So do these, within the new maximum:
+A change isn't a report. It has no reason, isn't counted, neither adds to a row nor breaks one, and isn't judged as a move is. The confidence, the wave's place, the measurements and the findings carry on, though a change that moves the wave can put a finding off by 32 intervals. So do these, within the new maximum:
 - **The comparison after a move.** It can't tell what a cut cost from what the move did, so a deep cut just after a move can give `rise_undone` or `fall_in_doubt`. `rise_undone` never raises the center. If that's already at or below where it stood, it stays, and the findings and measurements are still forgotten.
 - **A doubt.** The wave's high side and `fall_undone` stop at the maximum. If you raise it while the doubt lasts, the old count is tried again, and one finding for more takes the center all the way there, even from a cut. If the center is at the maximum, such a finding is just the first of a new row. The first finding ends the doubt even if the old count was out of reach, and that count then isn't tried again.
 - **The shedding.** A shed advice stays while it's below the new full count. Otherwise the advice is the full count, and nothing is left to give back.
@@ -246,7 +246,7 @@ These hold for every history of reports and changes of the maximum.
 - The counted intervals get exactly the advice that they'd get by themselves, with the same changes and without `shed_after`. But shedding can make work wait, and so change which intervals are counted.
 
 ### Only tested
-- What a measurement finds, and that the confidence tells a response from noise. The margins are checked against Student's t. Chance can still imitate a response, though 60 million intervals of pure noise raised the center not once.
+- What a measurement finds, and that the confidence tells a response from noise. The margins are checked against Student's t. Chance can still imitate a response, though 60 million intervals of pure noise raised the center not once, and nor did as many with a cost on dropping workers.
 - That the center finds and follows the peak, on simulated pools with random noise, drift, stalls, deadlocks, queues and background load in many rhythms. Bursts on a timer are tested only in pools that apply their advice at once. Smooth swells are also tested in one that takes three intervals.
 - That a steady drift alone doesn't raise the center or take a fall back, and that a stronger slope is still climbed, with changes of count that take up to 12 intervals. Nor does a drift raise it when the maximum is cut like clockwork.
 - That the center follows total work over total time, with pauses on a timer or at random, and that what a resize costs isn't taken for a response.

@@ -3,7 +3,7 @@
 // Run `workers()` workers for an interval, `report` how it went, and repeat. The advice
 // wobbles around a center in a small square wave, and the center moves when throughput follows
 // that wave clearly. A rise that costs more than half of the throughput is taken back. A fall that
-// does is doubted, and taken back once the old count is clearly better. With `shed_after`, an idle
+// does is doubted, and taken back once an old count is clearly better. With `shed_after`, an idle
 // pool is advised fewer workers than the wave's full count, and gets them back when work waits.
 // The maximum can be changed between reports, and what was learned carries on.
 
