@@ -204,7 +204,7 @@ A steady drift alone doesn't raise the center, however long your pool takes to a
 
 That part is at most what throughput drifts in one cycle of the wave, unapplied intervals included. It's next to nothing in a prompt pool with no noise. A slope that's weaker may be lost in noise until the drift ends, and a wider wave helps then. If every cycle that's measured had a cut of the center or a `no_room` interval, a response has to beat the cycle's whole drift, even in a prompt pool.
 
-**One pattern defeats this:** a pool that's slow to change, and that's also idle after every second counted interval, like clockwork. Its counted intervals can't be told from those of a prompt pool with a real slope, so a drift can raise its center, with or without `shed_after`. Another interval length gets around it. A slow pool with no noise looks the same if a resize, in either direction, costs it less than it drifts during a change.
+**One pattern defeats this:** a pool that's slow to change, and that's also idle after every second counted interval, like clockwork. Its counted intervals can't be told from those of a prompt pool with a real slope, so a drift can raise its center, with or without `shed_after`. Another interval length gets around it. A slow pool with no noise looks the same if adding and dropping workers both cost it a little, but less than it drifts during a change.
 
 ## How sure it is
 An interval is **counted** if it ran the full count and had a backlog, and the bounds allowed more than one count. Every 32nd ends with a measurement, which may give a **finding**: that more workers are better, that fewer are, or that they add nothing. A **move** is a report's change to the center, so a cut isn't one. A move is **costly** if the 32 counted intervals after it had less than half the throughput of the 32 before it. Taking a move back never counts as costly.
