@@ -1,7 +1,7 @@
 // Background load that has a rhythm of its own, such as a job that runs on a timer.
 import math { tau }
 import random
-import ./pools { Delays, hill, run, run_slowly, starting_at }
+import ./pools { Delays, hill, run, starting_at }
 
 test "a regular burst doesn't raise the center" {
   period = each(2..=64)
@@ -34,9 +34,12 @@ test "only a swell with the period of a slow pool's wave raises its center" {
   var has_risen = false
   for quarters in 0..4 * period {
     var climber = starting_at(50)
-    history = run_slowly(edit climber, 2500, Delays { to_add: 3, to_drop: 3 }, (at, _) => {
-      1000.0 + 300.0 * (tau * F64(4 * at + quarters) / F64(4 * period)).sin()
-    })
+    history = run(
+      edit climber,
+      2500,
+      (at, _) => 1000.0 + 300.0 * (tau * F64(4 * at + quarters) / F64(4 * period)).sin(),
+      Delays { to_add: 3, to_drop: 3 },
+    )
 
     if history.any(advice => advice.center > 50) { has_risen = true }
   }

@@ -1,19 +1,19 @@
 // Workloads that drift steadily, in pools that take time to change their count.
 import climber { Climber, Interval, Settings }
 import random
-import ./pools { Delays, Outcome, Wobble, run, run_slowly, run_timed, starting_at }
+import ./pools { Delays, Outcome, Wobble, run, run_timed, starting_at }
 
 test "growing throughput doesn't raise a pool that's slow to add workers" {
   var climber = starting_at(50)
   delays = Delays { to_add: each(1, 3) }
-  history = run_slowly(edit climber, 2000, delays, (at, _) => 10_000.0 + 10.0 * F64(at + 1))
+  history = run(edit climber, 2000, (at, _) => 10_000.0 + 10.0 * F64(at + 1), delays)
   expect history.all(advice => advice.center <= 50)
 }
 
 test "shrinking throughput doesn't raise a pool that's slow to drop workers" {
   var climber = starting_at(50)
   delays = Delays { to_drop: each(1, 3) }
-  history = run_slowly(edit climber, 2000, delays, (at, _) => 40_000.0 - 10.0 * F64(at + 1))
+  history = run(edit climber, 2000, (at, _) => 40_000.0 - 10.0 * F64(at + 1), delays)
   expect history.all(advice => advice.center <= 50)
 }
 
@@ -60,7 +60,7 @@ test "a drift is no response if a slow change makes a report late, and the timer
 test "a slow pool climbs a real slope during a drift" {
   var climber = starting_at(50)
   delays = Delays { to_add: each(1, 3) }
-  _ = run_slowly(edit climber, 1000, delays, (at, workers) => F64((1001 + at) * workers))
+  _ = run(edit climber, 1000, (at, workers) => F64((1001 + at) * workers), delays)
   expect climber.center == 1000
 }
 
@@ -129,10 +129,8 @@ test "a steady drift alone doesn't take a fall back" (drift: Drift, to_add: Dela
   expect run(edit climber, 32, (_, _) => 0.0)[31].reason == :fall_in_doubt
 
   quiet = Drift { ..drift, noise_percent: 0 }
-  history = run_slowly(edit climber, 4000, Delays { to_add, to_drop }, (at, _) => {
-    quiet.throughput(F64(at), edit rng)
-  })
-
+  delays = Delays { to_add, to_drop }
+  history = run(edit climber, 4000, (at, _) => quiet.throughput(F64(at), edit rng), delays)
   expect history.all(advice => advice.center <= 45)
 }
 
@@ -144,11 +142,11 @@ test "a slope that's stronger than the drift is climbed, however long a change t
   // Each side of the wave is at least ten workers from the other.
   gain = 1 + Int(pace).abs() * (to_add + to_drop + 1) / 5
   var climber = starting_at(50)
-  _ = run_slowly(
+  _ = run(
     edit climber,
     500 * (2 + to_add + to_drop),
+    (at, workers) => F64(10_000_000 + Int(pace) * at + gain * workers),
     Delays { to_add, to_drop },
-    (at, workers) => { F64(10_000_000 + Int(pace) * at + gain * workers) },
   )
 
   expect climber.center >= 100

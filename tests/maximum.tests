@@ -1,31 +1,21 @@
 // Pools whose maximum changes while they run.
 import climber { Advice, Climber, Interval, Reason, Settings }
+import ./pools { run }
 
 // The first advice is 45.
 const usual = Settings { min_workers: 1, max_workers: 256, start: 50 }
 
-// Reports intervals that each ran the advice. `completed` is given the worker count.
-fn run(
-  edit climber: Climber,
-  intervals: Size,
-  completed: fn(Int) -> Size,
-  backlog: Size = 100,
-) -> List<Advice> {
-  List.filled_by(intervals, _ => {
-    workers = climber.workers()
-    climber.report(Interval { completed: completed(workers), backlog, workers })
-  })
-}
-
 fn busy_for(edit climber: Climber, intervals: Size) -> List<Advice> {
-  run(edit climber, intervals, _ => 1000)
+  run(edit climber, intervals, (_, _) => 1000.0)
 }
 
 fn idle_for(edit climber: Climber, intervals: Size) -> List<Advice> {
-  run(edit climber, intervals, _ => 1000, backlog: 0)
+  List.filled_by(intervals, _ => {
+    climber.report(Interval { completed: 1000, backlog: 0, workers: climber.workers() })
+  })
 }
 
-fn rising(workers: Int) -> Size { 100 * workers }
+fn rising(_at: Int, workers: Int) -> F64 { 100.0 * F64(workers) }
 fn counts(history: [Advice]) -> List<Int> { history.map(advice => advice.workers) }
 fn reasons(history: [Advice]) -> List<Reason> { history.map(advice => advice.reason) }
 
@@ -170,19 +160,19 @@ fn just_risen() -> Climber {
 test "a costly rise is taken back after a cut, but never upward" {
   (max_workers, expected) = each((52, 50), (51, 50), (50, 50), (49, 49), (20, 20))
   var climber = just_risen()
-  _ = run(edit climber, 4, _ => 0)
+  _ = run(edit climber, 4, (_, _) => 0.0)
   climber.set_max_workers(max_workers)
   expect climber.center == max_workers
   if each(false, true) { climber.set_max_workers(256) }
-  expect ending(run(edit climber, 28, _ => 0)) == (expected, :rise_undone)
+  expect ending(run(edit climber, 28, (_, _) => 0.0)) == (expected, :rise_undone)
 }
 
 test "a costly rise that was cut away isn't followed by another, whatever was measured" {
   var climber = just_risen()
-  _ = run(edit climber, 31, workers => 40 * workers)
+  _ = run(edit climber, 31, (_, workers) => 40.0 * F64(workers))
   climber.set_max_workers(50)
   climber.set_max_workers(256)
-  expect ending(run(edit climber, 1, workers => 40 * workers)) == (50, :rise_undone)
+  expect ending(run(edit climber, 1, (_, workers) => 40.0 * F64(workers))) == (50, :rise_undone)
 
   history = run(edit climber, 96, rising)
   expect history[..95].all(advice => advice.center == 50) and history[95].center == 52
@@ -190,17 +180,17 @@ test "a costly rise that was cut away isn't followed by another, whatever was me
 
 test "the comparison after a move waits while there's no room" {
   var climber = just_risen()
-  _ = run(edit climber, 4, _ => 0)
+  _ = run(edit climber, 4, (_, _) => 0.0)
   climber.set_max_workers(1)
-  expect run(edit climber, 100, _ => 1_000_000).all(advice => advice.reason == :no_room)
+  expect run(edit climber, 100, (_, _) => 1e6).all(advice => advice.reason == :no_room)
   climber.set_max_workers(256)
-  expect ending(run(edit climber, 28, _ => 0)) == (1, :rise_undone)
+  expect ending(run(edit climber, 28, (_, _) => 0.0)) == (1, :rise_undone)
 }
 
-fn falling(workers: Int) -> Size { 10_000 - 100 * workers }
+fn falling(_at: Int, workers: Int) -> F64 { 10_000.0 - 100.0 * F64(workers) }
 
-fn needs_50(workers: Int) -> Size {
-  if workers >= 50 { 5000 } else { 0 }
+fn needs_50(_at: Int, workers: Int) -> F64 {
+  if workers >= 50 { 5000.0 } else { 0.0 }
 }
 
 // It has just fallen from 50 to 45, after averaging 5,000 jobs an interval.

@@ -19,35 +19,24 @@ pub fn starting_at(start: Int) -> Climber {
   Climber.new(Settings { min_workers: 1, max_workers: 1000, start })
 }
 
-// Runs a pool that obeys its advice and always has work waiting. `throughput` is given the
-// interval's number and its worker count.
-pub fn run(
-  edit climber: Climber,
-  intervals: Size,
-  throughput: fn(Int, Int) -> F64,
-) -> List<Advice> {
-  var history = List<Advice>()
-  for at in 0..intervals {
-    workers = climber.workers()
-    completed = throughput(at, workers).round().to_int_clamped(0, 1 << 56)
-    history.push(climber.report(Interval { completed, backlog: 1, workers }))
-  }
-
-  history
-}
-
 // For how many intervals a pool goes on running its old count, when it's told to change.
 pub data Delays { to_add: Int = 0, to_drop: Int = 0 }
 
-// Like `run`, for a pool that's slow to change. It reports the count that really ran.
-pub fn run_slowly(
+// What an interval completed, which is reported rounded down, and how long it lasted.
+pub data Outcome { completed: F64, seconds: F64 = 1.0 }
+pub data Entry { interval: Interval, advice: Advice }
+
+// Runs a pool that follows its advice, after any delay, and always has work waiting. `outcome` is
+// given the interval's number, the count that ran in it, and the count that ran in the one before.
+pub fn run_timed(
   edit climber: Climber,
   intervals: Size,
-  delays: Delays,
-  throughput: fn(Int, Int) -> F64,
-) -> List<Advice> {
-  var history = List<Advice>(), workers = climber.workers(), waited = 0
+  outcome: fn(Int, Int, Int) -> Outcome,
+  delays: Delays = Delays {},
+) -> List<Entry> {
+  var history = List<Entry>(), workers = climber.workers(), waited = 0
   for at in 0..intervals {
+    earlier = workers
     advised = climber.workers()
     delay = if advised > workers { delays.to_add } else { delays.to_drop }
     if advised != workers and waited < delay {
@@ -57,27 +46,7 @@ pub fn run_slowly(
       waited = 0
     }
 
-    completed = throughput(at, workers).round().to_int_clamped(0, 1 << 56)
-    history.push(climber.report(Interval { completed, backlog: 1, workers }))
-  }
-
-  history
-}
-
-// What an interval completed, and how long it lasted.
-pub data Outcome { completed: F64, seconds: F64 = 1.0 }
-pub data Entry { interval: Interval, advice: Advice }
-
-// Like `run`, for intervals of any length. `outcome` is also given the last interval's count.
-pub fn run_timed(
-  edit climber: Climber,
-  intervals: Size,
-  outcome: fn(Int, Int, Int) -> Outcome,
-) -> List<Entry> {
-  var history = List<Entry>(), earlier = climber.workers()
-  for at in 0..intervals {
-    workers = climber.workers()
-    Outcome { completed, seconds } = outcome(at, workers, replace(edit earlier, workers))
+    Outcome { completed, seconds } = outcome(at, workers, earlier)
     interval = Interval {
       completed: completed.to_int_clamped(0, 1 << 56),
       backlog: 100,
@@ -89,6 +58,24 @@ pub fn run_timed(
   }
 
   history
+}
+
+// Runs that pool in intervals of a second. `throughput` is given the interval's number and the
+// count that ran, and what it returns is rounded to the nearest job.
+pub fn run(
+  edit climber: Climber,
+  intervals: Size,
+  throughput: fn(Int, Int) -> F64,
+  delays: Delays = Delays {},
+) -> List<Advice> {
+  history = run_timed(
+    edit climber,
+    intervals,
+    (at, workers, _) => Outcome { completed: throughput(at, workers).round() },
+    delays,
+  )
+
+  history.map(entry => entry.advice)
 }
 
 pub fn work_per_second(history: [Entry]) -> F64 {
