@@ -1,6 +1,4 @@
-fn starting_at(start: Int) -> Climber {
-  Climber.new(Settings { min_workers: 1, max_workers: 100, start })
-}
+import ./tests/pools { starting_at }
 
 // Reports an interval in which the pool followed its advice and had work waiting.
 fn Climber.report_busy(edit self, completed: Size) -> Advice {
@@ -25,7 +23,7 @@ test "the count follows a square wave around the center" {
 }
 
 test "the wave turns over after a finding" {
-  var climber = starting_at(50), counts = List<Int>()
+  var climber = starting_at(50, max_workers: 100), counts = List<Int>()
   for _ in 0..40 {
     counts.push(climber.workers())
     _ = climber.report_busy(100 * climber.workers())
@@ -66,7 +64,7 @@ test "a wave that stops halfway down doesn't make a slope look gentler" {
 }
 
 test "the confidence is that of the latest measurement, whatever the reason" {
-  var climber = starting_at(50)
+  var climber = starting_at(50, max_workers: 100)
   for _ in 0..31 { _ = climber.report_busy(100 * climber.workers()) }
   clear = climber.report_busy(100 * climber.workers()).confidence
   expect clear > 0.99
@@ -79,7 +77,7 @@ test "the confidence is that of the latest measurement, whatever the reason" {
 }
 
 test "a response that's lost in noise still has its confidence" {
-  var climber = starting_at(50)
+  var climber = starting_at(50, max_workers: 100)
   for _ in 0..31 {
     _ = climber.report_busy(if climber.workers() > 50 { 101 } else { 100 })
   }
@@ -139,7 +137,7 @@ expect "{BadSettings.wobble_out_of_range}" == "wobble_percent must be from 1 to 
 expect "{BadSettings.shed_after_below_one}" == "shed_after must be at least 1"
 
 test "the wave waits while there's no backlog" {
-  var climber = starting_at(50)
+  var climber = starting_at(50, max_workers: 100)
   for _ in 0..10 {
     advice = climber.report(Interval { completed: 100, backlog: 0, workers: 45 })
     expect advice.workers == 45 and advice.reason == :no_backlog
@@ -149,7 +147,7 @@ test "the wave waits while there's no backlog" {
 }
 
 test "advice is repeated until it's applied" {
-  var climber = starting_at(50)
+  var climber = starting_at(50, max_workers: 100)
   advice =
     climber.report(Interval { completed: 100, backlog: each(0, 9), workers: each(0, 44, 46, 500) })
   expect advice.workers == 45 and advice.reason == :not_applied
@@ -158,7 +156,7 @@ test "advice is repeated until it's applied" {
 
 test "a timer that runs late with more workers isn't taken for more throughput" {
   tick = each(1ms, 1us)
-  var climber = starting_at(50)
+  var climber = starting_at(50, max_workers: 100)
   for _ in 0..2000 {
     ticks = 1000 + 4 * climber.workers()
     interval = Interval {
@@ -174,7 +172,7 @@ test "a timer that runs late with more workers isn't taken for more throughput" 
 
 test "equal intervals give the same counts, whatever their length" {
   length = each(1us, 100ms, 24h)
-  var timed = starting_at(5), untimed = starting_at(5)
+  var timed = starting_at(5, max_workers: 100), untimed = starting_at(5, max_workers: 100)
   for _ in 0..2000 {
     workers = timed.workers()
     completed = min(workers, 30) / 2

@@ -1,7 +1,7 @@
 // Background load that has a rhythm of its own, such as a job that runs on a timer.
 import math { tau }
 import random
-import ./pools { Delays, hill, run, starting_at }
+import ./pools { Delays, hill, rising, run, starting_at }
 
 test "a regular burst doesn't raise the center" {
   period = each(2..=64)
@@ -79,7 +79,7 @@ test "a background that copies the wave exactly doesn't move the center" {
 // README.md gives this limit. A finding that follows a row moves the center by itself.
 test "a background that copies the wave can move the center once, if it begins during a climb" {
   var climber = starting_at(50)
-  expect run(edit climber, 128, (_, workers) => 100.0 * F64(workers))[127].center == 65
+  expect run(edit climber, 128, rising)[127].center == 65
   history = run(edit climber, 4000, (at, _) => if at % 4 is 1 | 2 { 6500.0 } else { 4500.0 })
   expect history[31..].all(advice => advice.center == 85)
 }

@@ -1,6 +1,6 @@
 import climber { Climber, Settings }
 import random
-import ./pools { Wobble, hill, ridge, run, starting_at }
+import ./pools { Wobble, hill, ridge, rising, run, starting_at }
 
 test "it finds the top of a hill, from below or above, and stays there" {
   best = each(4, 24, 300)
@@ -24,7 +24,7 @@ test "any wobble that's accepted ends up near the top, with most of its throughp
   start: Start,
   wobble_percent: Wobble,
 ) {
-  var climber = Climber.new(Settings { min_workers: 1, max_workers: 1000, start, wobble_percent })
+  var climber = starting_at(start, wobble_percent)
   history = run(edit climber, 3000, (_, workers) => 1000.0 * hill(best, workers))[1500..]
   expect history.all(advice => best / 2 <= advice.center <= best * 2)
   expect history.sum(advice => hill(best, advice.workers)) >= 0.75 * 1500.0 * hill(best, best)
@@ -92,7 +92,7 @@ test "it stops at a bound, and says so" {
 
 test "the center moves once a finding is confirmed, and then after every round" {
   var climber = starting_at(50)
-  history = run(edit climber, 128, (_, workers) => 100.0 * F64(workers))
+  history = run(edit climber, 128, rising)
   expect history[..31].all(advice => advice.reason == :measuring and advice.confidence == 0.0)
   expect history[31].reason == :confirming and history[31].confidence > 0.99
   expect history[32].reason == :measuring and history[32].confidence == history[31].confidence
@@ -110,7 +110,7 @@ test "a gentle slope shortens a move" {
 
 test "a turn goes half as far as the last move, even if the row started over in between" {
   var climber = starting_at(100)
-  history = run(edit climber, 160, (_, workers) => 100.0 * F64(workers))
+  history = run(edit climber, 160, rising)
   expect history[158].center == 130 and history[159].center == 170
 
   // One job more on the wave's low side leans against the findings so far.

@@ -1,11 +1,7 @@
 // Pools whose throughput collapses, after a rise or without one.
 import climber { Advice, Climber, Interval, Length, Settings }
 import random
-import ./pools { run }
-
-fn up_to_256(start: Int = 1) -> Climber {
-  Climber.new(Settings { min_workers: 1, max_workers: 256, start })
-}
+import ./pools { just_risen, rising, run, starting_at, up_to_256 }
 
 // Each worker completes 100 jobs, but above `limit` workers the whole pool completes only `left`.
 fn cliff(limit: Int, workers: Int, left: F64 = 0.0) -> F64 {
@@ -13,7 +9,7 @@ fn cliff(limit: Int, workers: Int, left: F64 = 0.0) -> F64 {
 }
 
 test "a rise that deadlocks the pool is taken back" {
-  var climber = up_to_256()
+  var climber = up_to_256(start: 1)
   history = run(edit climber, 20_000, (_, workers) => cliff(20, workers))
   expect history[318].center == 19
   expect history[319..351].all(advice => advice.center == 28)
@@ -23,7 +19,7 @@ test "a rise that deadlocks the pool is taken back" {
 }
 
 test "idle and unapplied intervals don't count toward taking a rise back" {
-  var plain = up_to_256(), interrupted = up_to_256()
+  var plain = up_to_256(start: 1), interrupted = up_to_256(start: 1)
   for expected in run(edit plain, 20_000, (_, workers) => cliff(20, workers)) {
     workers = interrupted.workers()
     _ = interrupted.report(Interval { completed: 0, backlog: 0, workers })
@@ -33,7 +29,7 @@ test "idle and unapplied intervals don't count toward taking a rise back" {
 }
 
 test "a noisy pool that slows to a trickle is rescued" {
-  var rng = random.new(each(1..=8)), climber = up_to_256(), total = 0.0
+  var rng = random.new(each(1..=8)), climber = up_to_256(start: 1), total = 0.0
   _ = run(edit climber, 20_000, (_, workers) => {
     completed = cliff(20, workers, left: 200.0) * (1.0 + 0.15 * rng.normal())
     total += completed
@@ -41,14 +37,6 @@ test "a noisy pool that slows to a trickle is rescued" {
   })
 
   expect total >= 1200.0 * 20_000.0
-}
-
-// It has just risen from 50 to 55, after averaging 5,000 jobs a second.
-fn just_risen() -> Climber {
-  var climber = up_to_256(start: 50)
-  history = run(edit climber, 96, (_, workers) => 100.0 * F64(workers))
-  expect history[94].center == 50 and history[95].center == 55
-  climber
 }
 
 // Reports this many equal intervals, and returns the last advice.
@@ -107,18 +95,18 @@ test "a fall wins over a clear call for more workers" {
 test "the next rise takes three new findings, and is shorter" {
   var climber = just_risen()
   _ = repeat(edit climber, 32, completed: 0)
-  history = run(edit climber, 96, (_, workers) => 100.0 * F64(workers))
+  history = run(edit climber, 96, rising)
   expect history[..95].all(advice => advice.center == 50) and history[95].center == 52
 }
 
 test "each retry of a long rise goes half as far, down to half a wobble" {
   var climber = up_to_256(start: 100)
-  history = run(edit climber, 160, (_, workers) => 100.0 * F64(workers))
+  history = run(edit climber, 160, rising)
   expect history[158].center == 130 and history[159].center == 170
 
   for stride in [20, 10, 6, 6] {
     expect repeat(edit climber, 32, completed: 0).center == 130
-    expect run(edit climber, 96, (_, workers) => 100.0 * F64(workers))[95].center == 130 + stride
+    expect run(edit climber, 96, rising)[95].center == 130 + stride
   }
 }
 
@@ -177,7 +165,7 @@ test "no pool is left stopped for more than 32 intervals, wherever it deadlocks"
   start = 1 + Int(below_start)
   limit = start + Int(headroom)
   wobble_percent = 1 + Int(wobble) % 100
-  var climber = Climber.new(Settings { min_workers: 1, max_workers: 1000, start, wobble_percent })
+  var climber = starting_at(start, wobble_percent)
   var stopped_for = 0
   for advice in run(edit climber, 2000, (_, workers) => cliff(limit, workers)) {
     stopped_for = if advice.workers > limit { stopped_for + 1 } else { 0 }

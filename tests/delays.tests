@@ -1,7 +1,6 @@
 // Pools whose throughput follows the worker count late.
-import climber { Climber, Settings }
 import random
-import ./pools { Wobble, hill, run, starting_at }
+import ./pools { Wobble, counts, hill, run, starting_at }
 
 test "a pool whose jobs finish one interval late isn't worn down" {
   var climber = starting_at(30), earlier = 30
@@ -21,7 +20,7 @@ test "workers that all pull their weight are never said to add nothing, however 
 ) {
   // The wave repeats after four intervals, so longer delays look like these.
   half_intervals = each(0..8)
-  var climber = Climber.new(Settings { min_workers: 1, max_workers: 1000, start, wobble_percent })
+  var climber = starting_at(start, wobble_percent)
   var rng = random.new(seed), counts = List.filled(4, Int(start))
   history = run(edit climber, 1600, (_, workers) => {
     counts.insert(0, workers)

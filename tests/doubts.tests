@@ -1,11 +1,7 @@
 // Doubts in which the old center doesn't work either.
-import climber { Climber, Settings }
+import climber { Climber }
 import random
-import ./pools { Wobble, run }
-
-fn starting_at(start: Int, wobble_percent: Int = 10) -> Climber {
-  Climber.new(Settings { min_workers: 1, max_workers: 1000, start, wobble_percent })
-}
+import ./pools { Wobble, falling, rising, run, starting_at }
 
 // In how many of the last 2,000 of 20,000 intervals the pool completes any work.
 fn intervals_at_work(take climber: Climber, throughput: fn(Int, Int) -> F64) -> Int {
@@ -105,7 +101,7 @@ test "whatever the other counts do, a doubt leads back to the one that still wor
 test "after an outage of any length, the old center comes back with its first whole round" {
   outage = each(32..=200)
   var climber = starting_at(50)
-  _ = run(edit climber, 96, (_, workers) => 10_000.0 - 100.0 * F64(workers))
+  _ = run(edit climber, 96, falling)
   history = run(edit climber, outage.round_up(32) + 32, (at, workers) => {
     if at >= outage and workers >= 50 { 1000.0 } else { 0.0 }
   })
@@ -116,7 +112,7 @@ test "after an outage of any length, the old center comes back with its first wh
 // The counts of each round after `fall_in_doubt`, in a pool that fell from 50 and ran 45 and 55.
 fn rounds_in_doubt(rounds: Size, throughput: fn(Int) -> F64) -> List<List<Int>> {
   var climber = starting_at(50), ran = List<Int>()
-  _ = run(edit climber, 96, (_, workers) => 10_000.0 - 100.0 * F64(workers))
+  _ = run(edit climber, 96, falling)
   expect run(edit climber, 32, (_, _) => 0.0)[31].reason == :fall_in_doubt
   _ = run(edit climber, 32 * rounds, (_, workers) => {
     ran.push(workers)
@@ -142,7 +138,7 @@ test "a count that worked is run before a finding for fewer ends the doubt" {
 
 test "a trial stays within a cut, and gets its count back when that's lifted" {
   var climber = starting_at(50)
-  _ = run(edit climber, 96, (_, workers) => 10_000.0 - 100.0 * F64(workers))
+  _ = run(edit climber, 96, falling)
   climber.set_max_workers(52)
   needs_55 = run(edit climber, 320, (_, workers) => if workers >= 55 { 5000.0 } else { 0.0 })
   expect needs_55.map(advice => advice.workers).max() == some(52) and climber.center == 45

@@ -1,7 +1,7 @@
 // Workloads that drift steadily, in pools that take time to change their count.
-import climber { Climber, Interval, Settings }
+import climber { Interval }
 import random
-import ./pools { Delays, Outcome, Wobble, run, run_timed, starting_at }
+import ./pools { Delays, Outcome, Wobble, falling, run, run_timed, starting_at }
 
 test "growing throughput doesn't raise a pool that's slow to add workers" {
   var climber = starting_at(50)
@@ -91,8 +91,7 @@ test "a steady drift alone is never a clear response, however a change takes its
   wobble_percent: Wobble,
   seed: u32,
 ) {
-  var climber =
-    Climber.new(Settings { min_workers: 1, max_workers: 1000, start: 50, wobble_percent })
+  var climber = starting_at(50, wobble_percent)
   var rng = random.new(seed), now = 0, ran = climber.workers()
   for _ in 0..1600 {
     workers = climber.workers()
@@ -125,7 +124,7 @@ test "a steady drift alone is never a clear response, however a change takes its
 // Here one finding would be enough.
 test "a steady drift alone doesn't take a fall back" (drift: Drift, to_add: Delay, to_drop: Delay) {
   var climber = starting_at(50), rng = random.new(1)
-  _ = run(edit climber, 96, (_, workers) => 10_000.0 - 100.0 * F64(workers))
+  _ = run(edit climber, 96, falling)
   expect run(edit climber, 32, (_, _) => 0.0)[31].reason == :fall_in_doubt
 
   quiet = Drift { ..drift, noise_percent: 0 }

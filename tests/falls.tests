@@ -1,11 +1,7 @@
 // Pools whose throughput collapses after a fall.
-import climber { Advice, Climber, Interval, Settings }
+import climber { Interval }
 import random
-import ./pools { Wobble, run }
-
-fn up_to_256(start: Int) -> Climber {
-  Climber.new(Settings { min_workers: 1, max_workers: 256, start })
-}
+import ./pools { Wobble, distinct_counts, just_fallen, needs_50, run, starting_at, up_to_256 }
 
 // Deadlocks with fewer than `limit` workers, and gains nothing from more.
 fn plateau(limit: Int, workers: Int) -> F64 {
@@ -68,34 +64,23 @@ test "a pool that does better down to a limit keeps half of its best throughput"
   expect total / 1000.0 >= ledge(limit, limit) / 2.0
 }
 
-// It has just fallen from 50 to 45, after averaging 5,000 jobs an interval.
-fn just_fallen() -> Climber {
-  var climber = up_to_256(start: 50)
-  history = run(edit climber, 96, (_, workers) => 10_000.0 - 100.0 * F64(workers))
-  expect history[94].center == 50 and history[95].center == 45
-  climber
-}
-
-fn counts(history: [Advice]) -> List<Int> {
-  Set.of(history.map(advice => advice.workers)).keys().sorted()
-}
-
 test "just under half is doubted, and exactly half isn't" {
   var under = just_fallen(), half = just_fallen()
   doubted = run(edit under, 36, (_, _) => 2499.0)[31..]
   expect doubted[0].center == 45 and doubted[0].reason == :fall_in_doubt
-  expect counts(doubted) == [41, 50]
+  expect distinct_counts(doubted) == [41, 50]
 
   kept = run(edit half, 36, (_, _) => 2500.0)[31..]
   expect kept[0].center == 45 and kept[0].reason == :lost_in_noise
-  expect counts(kept) == [41, 49]
+  expect distinct_counts(kept) == [41, 49]
 }
 
 test "a doubt lasts while the response is lost in noise, and the center doesn't rise" {
   var climber = just_fallen()
   history = run(edit climber, 5000 - 96, (_, _) => 0.0)
   expect history[31].reason == :fall_in_doubt
-  expect history.all(advice => advice.center == 45) and counts(history.last_items(4)) == [41, 50]
+  expect history.all(advice => advice.center == 45)
+    and distinct_counts(history.last_items(4)) == [41, 50]
 }
 
 test "a finding for fewer workers ends a doubt, and is the first of a new row" {
@@ -103,19 +88,20 @@ test "a finding for fewer workers ends a doubt, and is the first of a new row" {
   history = run(edit climber, 128, (_, workers) => 6000.0 - 100.0 * F64(workers))
   expect history.chunks(32).map(round => round[31].reason)
     == [:fall_in_doubt, :confirming, :confirming, :fewer_is_better]
-  expect history[..127].all(advice => advice.center == 45) and counts(history[63..127]) == [41, 49]
+  expect history[..127].all(advice => advice.center == 45)
+    and distinct_counts(history[63..127]) == [41, 49]
 }
 
 test "a flat finding ends a doubt too" {
   var climber = just_fallen()
   history = run(edit climber, 32 + 512 + 4, (_, _) => 1000.0)
-  expect counts(history[511..538]) == [41, 50] and history[543].reason == :confirming
-  expect counts(history[543..]) == [41, 49]
+  expect distinct_counts(history[511..538]) == [41, 50] and history[543].reason == :confirming
+  expect distinct_counts(history[543..]) == [41, 49]
 }
 
 test "going back from a fall isn't taken back, even if the pool then stops" {
   var climber = just_fallen()
-  advice = run(edit climber, 64, (_, workers) => if workers >= 50 { 5000.0 } else { 0.0 })[63]
+  advice = run(edit climber, 64, needs_50)[63]
   expect advice.center == 50 and advice.reason == :fall_undone
   expect run(edit climber, 5000 - 160, (_, _) => 0.0).all(later => later.center == 50)
 }
@@ -141,7 +127,7 @@ test "no pool that works at its start is left stopped, wherever it deadlocks bel
   is_plateau: Bool,
 ) {
   start = limit + Int(headroom)
-  var climber = Climber.new(Settings { min_workers: 1, max_workers: 1000, start, wobble_percent })
+  var climber = starting_at(start, wobble_percent)
   var stopped_for = 0
   history = run(edit climber, 4000, (_, workers) => {
     if is_plateau { plateau(limit, workers) } else { ledge(limit, workers) }

@@ -31,32 +31,32 @@ fn run_round(edit climber: Climber, round: Round, usual_jobs: Int = 10_000) -> A
   history[31]
 }
 
-fn reasons(rounds: [Round]) -> List<Reason> {
+fn reasons_after(rounds: [Round]) -> List<Reason> {
   var climber = in_the_middle()
   rounds.map(round => run_round(edit climber, round).reason)
 }
 
 test "a measurement that leans upward ends a streak of fewer_is_better" {
-  expect reasons([:clear_down, :clear_down, :lean_up, :clear_down, :clear_down, :clear_down])
+  expect reasons_after([:clear_down, :clear_down, :lean_up, :clear_down, :clear_down, :clear_down])
     == [:confirming, :confirming, :lost_in_noise, :confirming, :confirming, :fewer_is_better]
 }
 
 test "a measurement that leans downward ends a streak of more_is_better" {
-  expect reasons([:clear_up, :clear_up, :lean_down, :clear_up, :clear_up, :clear_up])
+  expect reasons_after([:clear_up, :clear_up, :lean_down, :clear_up, :clear_up, :clear_up])
     == [:confirming, :confirming, :lost_in_noise, :confirming, :confirming, :more_is_better]
 }
 
 test "a measurement that's level, or leans the same way, leaves a streak alone" {
-  expect reasons([:clear_down, :clear_down, each(:level, :lean_down), :clear_down])
+  expect reasons_after([:clear_down, :clear_down, each(:level, :lean_down), :clear_down])
     == [:confirming, :confirming, :lost_in_noise, :fewer_is_better]
-  expect reasons([:clear_up, :clear_up, each(:level, :lean_up), :clear_up])
+  expect reasons_after([:clear_up, :clear_up, each(:level, :lean_up), :clear_up])
     == [:confirming, :confirming, :lost_in_noise, :more_is_better]
 }
 
 test "the lean is that of all the rounds since the last finding" {
-  expect reasons([:clear_down, :clear_down, :lean_down, :lean_up, :clear_down])[4]
+  expect reasons_after([:clear_down, :clear_down, :lean_down, :lean_up, :clear_down])[4]
     == :fewer_is_better
-  expect reasons([:clear_down, :clear_down, :lean_down, :lean_up, :lean_up, :clear_down])[5]
+  expect reasons_after([:clear_down, :clear_down, :lean_down, :lean_up, :lean_up, :clear_down])[5]
     == :confirming
 }
 

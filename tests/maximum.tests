@@ -1,28 +1,12 @@
 // Pools whose maximum changes while they run.
-import climber { Advice, Climber, Interval, Reason, Settings }
-import ./pools { run }
-
-// The first advice is 45.
-const usual = Settings { min_workers: 1, max_workers: 256, start: 50 }
+import climber { Advice, Climber, Interval, Settings }
+import ./pools {
+  counts, ending, falling, idle_for, just_fallen, just_risen, needs_50, reasons, rising, run,
+  shed_to_8, shedding_after, usual,
+}
 
 fn busy_for(edit climber: Climber, intervals: Size) -> List<Advice> {
   run(edit climber, intervals, (_, _) => 1000.0)
-}
-
-fn idle_for(edit climber: Climber, intervals: Size) -> List<Advice> {
-  List.filled_by(intervals, _ => {
-    climber.report(Interval { completed: 1000, backlog: 0, workers: climber.workers() })
-  })
-}
-
-fn rising(_at: Int, workers: Int) -> F64 { 100.0 * F64(workers) }
-fn counts(history: [Advice]) -> List<Int> { history.map(advice => advice.workers) }
-fn reasons(history: [Advice]) -> List<Reason> { history.map(advice => advice.reason) }
-
-// The last advice's center and reason.
-fn ending(history: [Advice]) -> (Int, Reason) {
-  last = history[history.size - 1]
-  (last.center, last.reason)
 }
 
 test "a cut lowers the center at once, and a raise doesn't put it back" {
@@ -101,12 +85,6 @@ test "the README's pool has to climb again after its failover" {
   expect ending(run(edit climber, 200, rising)).0 == 256
 }
 
-fn shed_to_8() -> Climber {
-  var climber = Climber.new(Settings { ..usual, shed_after: 1 })
-  expect idle_for(edit climber, 20)[19].workers == 8
-  climber
-}
-
 test "shed workers are given back up to the new full count" {
   var climber = shed_to_8()
   climber.set_max_workers(30)
@@ -127,14 +105,14 @@ test "a cut to the shed advice, or below it, leaves nothing to give back" {
 
 test "a change neither adds to the idle row nor breaks it" {
   (max_workers, expected) = each((300, [45, 41]), (30, [27, 25]))
-  var climber = Climber.new(Settings { ..usual, shed_after: 3 })
+  var climber = shedding_after(3)
   _ = idle_for(edit climber, 1)
   climber.set_max_workers(max_workers)
   expect counts(idle_for(edit climber, 2)) == expected
 }
 
 test "an idle row that ends at the minimum starts again, though it shed nothing" {
-  var climber = Climber.new(Settings { ..usual, shed_after: 3 })
+  var climber = shedding_after(3)
   _ = busy_for(edit climber, 1)
   climber.set_max_workers(1)
   expect counts(idle_for(edit climber, 4)) == [1, 1, 1, 1]
@@ -148,13 +126,6 @@ test "a change neither adds to the restored row nor breaks it" {
     climber.set_max_workers(max_workers)
     expect counts(busy_for(edit climber, 1)) == [expected]
   }
-}
-
-// It has just risen from 50 to 55, after averaging 5,000 jobs an interval.
-fn just_risen() -> Climber {
-  var climber = Climber.new(usual)
-  expect ending(run(edit climber, 96, rising)) == (55, :more_is_better)
-  climber
 }
 
 test "a costly rise is taken back after a cut, but never upward" {
@@ -185,19 +156,6 @@ test "the comparison after a move waits while there's no room" {
   expect run(edit climber, 100, (_, _) => 1e6).all(advice => advice.reason == :no_room)
   climber.set_max_workers(256)
   expect ending(run(edit climber, 28, (_, _) => 0.0)) == (1, :rise_undone)
-}
-
-fn falling(_at: Int, workers: Int) -> F64 { 10_000.0 - 100.0 * F64(workers) }
-
-fn needs_50(_at: Int, workers: Int) -> F64 {
-  if workers >= 50 { 5000.0 } else { 0.0 }
-}
-
-// It has just fallen from 50 to 45, after averaging 5,000 jobs an interval.
-fn just_fallen() -> Climber {
-  var climber = Climber.new(usual)
-  expect ending(run(edit climber, 96, falling)) == (45, :fewer_is_better)
-  climber
 }
 
 fn in_doubt() -> Climber {

@@ -1,11 +1,9 @@
 // Pools whose throughput goes up in steps, and is level between them.
-import climber { Climber, Settings }
-import ./pools { Entry, Outcome, Wobble, run, run_timed, work_per_second }
+import ./pools { Entry, Outcome, Wobble, run, run_timed, starting_at, work_per_second }
 
 // There are 64 equal shards, so 64 workers or more give 64,000, and 32 to 63 give half of that.
 fn sharded(wobble_percent: Int) -> List<Entry> {
-  var climber =
-    Climber.new(Settings { min_workers: 1, max_workers: 1000, start: 100, wobble_percent })
+  var climber = starting_at(100, wobble_percent)
   run_timed(edit climber, 20_000, (_, workers, _) => Outcome {
     completed: F64(64_000 / 64.ceil_div(workers)),
   })
@@ -25,14 +23,13 @@ test "a sharded pool keeps the throughput of its best plateau" {
 // README.md gives these figures.
 test "a flat pool is halved in thousands of intervals" {
   (wobble_percent, intervals) = each((10, 4608), (5, 8704))
-  var climber =
-    Climber.new(Settings { min_workers: 1, max_workers: 1000, start: 200, wobble_percent })
+  var climber = starting_at(200, wobble_percent)
   history = run(edit climber, intervals, (_, _) => 1000.0)
   expect history[intervals - 2].center > 100 >= history[intervals - 1].center
 }
 
 test "short steps down a plateau don't shorten the next fewer_is_better" {
-  var climber = Climber.new(Settings { min_workers: 1, max_workers: 1000, start: 100 })
+  var climber = starting_at(100)
   expect run(edit climber, 2048, (_, _) => 1e4)[2047].center == 81
 
   // The strides were 10 and 18, though the second stopped after 9.
@@ -49,7 +46,7 @@ test "a pool that starts on its best plateau is never lowered off it" (
   wobble_percent: Wobble,
 ) {
   edge = max(1, start * edge_percent / 100)
-  var climber = Climber.new(Settings { min_workers: 1, max_workers: 1000, start, wobble_percent })
+  var climber = starting_at(start, wobble_percent)
   history = run(edit climber, 4096, (_, workers) => {
     if workers >= edge { 100_000.0 } else { 1000.0 * F64(percent_left) }
   })

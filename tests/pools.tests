@@ -1,5 +1,5 @@
 // Made-up pools for the other tests, which see only what a user of the package would.
-import climber { Advice, Climber, Interval, Settings }
+import climber { Advice, Climber, Interval, Reason, Settings }
 
 pub type Wobble = Int where 1 <= it <= 100
 
@@ -15,8 +15,47 @@ pub fn ridge(best: Int, workers: Int) -> F64 {
   1e6 * F64(min(workers, best)) * min(1.0, F64(best) / F64(workers)).powi(2)
 }
 
-pub fn starting_at(start: Int) -> Climber {
-  Climber.new(Settings { min_workers: 1, max_workers: 1000, start })
+// Throughputs for `run`. With 50 workers, each completes 5,000 jobs.
+pub fn rising(_at: Int, workers: Int) -> F64 { 100.0 * F64(workers) }
+pub fn falling(_at: Int, workers: Int) -> F64 { 10_000.0 - 100.0 * F64(workers) }
+
+pub fn needs_50(_at: Int, workers: Int) -> F64 {
+  if workers >= 50 { 5000.0 } else { 0.0 }
+}
+
+// The first advice is 45.
+pub const usual = Settings { min_workers: 1, max_workers: 256, start: 50 }
+
+pub fn starting_at(start: Int, wobble_percent: Int = 10, max_workers: Int = 1000) -> Climber {
+  Climber.new(Settings { min_workers: 1, max_workers, start, wobble_percent })
+}
+
+pub fn up_to_256(start: Int) -> Climber { starting_at(start, max_workers: 256) }
+
+pub fn shedding_after(intervals: Int) -> Climber {
+  Climber.new(Settings { ..usual, shed_after: intervals })
+}
+
+// It has just risen from 50 to 55, after averaging 5,000 jobs a second.
+pub fn just_risen() -> Climber {
+  var climber = Climber.new(usual)
+  history = run(edit climber, 96, rising)
+  expect history[94].center == 50 and ending(history) == (55, :more_is_better)
+  climber
+}
+
+// It has just fallen from 50 to 45, after averaging 5,000 jobs a second.
+pub fn just_fallen() -> Climber {
+  var climber = Climber.new(usual)
+  history = run(edit climber, 96, falling)
+  expect history[94].center == 50 and ending(history) == (45, :fewer_is_better)
+  climber
+}
+
+pub fn shed_to_8() -> Climber {
+  var climber = shedding_after(1)
+  expect idle_for(edit climber, 20)[19].workers == 8
+  climber
 }
 
 // For how many intervals a pool goes on running its old count, when it's told to change.
@@ -76,6 +115,25 @@ pub fn run(
   )
 
   history.map(entry => entry.advice)
+}
+
+// Reports intervals that each ran the advice, and had no work waiting.
+pub fn idle_for(edit climber: Climber, intervals: Size) -> List<Advice> {
+  List.filled_by(intervals, _ => {
+    advice = climber.report(Interval { completed: 1000, backlog: 0, workers: climber.workers() })
+    expect climber.workers() == advice.workers
+    advice
+  })
+}
+
+pub fn counts(history: [Advice]) -> List<Int> { history.map(advice => advice.workers) }
+pub fn distinct_counts(history: [Advice]) -> List<Int> { Set.of(counts(history)).keys().sorted() }
+pub fn reasons(history: [Advice]) -> List<Reason> { history.map(advice => advice.reason) }
+
+// The last advice's center and reason.
+pub fn ending(history: [Advice]) -> (Int, Reason) {
+  last = history[history.size - 1]
+  (last.center, last.reason)
 }
 
 pub fn work_per_second(history: [Entry]) -> F64 {

@@ -1,7 +1,7 @@
 // Pools that lose work or time when their count changes.
-import climber { Climber, Interval, Settings }
+import climber { Interval }
 import random
-import ./pools { Entry, Outcome, Wobble, hill, run_timed, starting_at }
+import ./pools { Entry, Outcome, Wobble, falling, hill, rising, run_timed, starting_at }
 
 // The share of its work that an interval loses, if it ran more workers than the last, or fewer.
 data Cost { to_add: F64 = 0.0, to_drop: F64 = 0.0 }
@@ -79,7 +79,7 @@ test "whatever a resize costs, the center only follows what the workers add" (
   wobble_percent: Wobble,
   seed: u32,
 ) {
-  var climber = Climber.new(Settings { min_workers: 1, max_workers: 1000, start, wobble_percent })
+  var climber = starting_at(start, wobble_percent)
   var rng = random.new(seed)
   history =
     run_timed(edit climber, 2048, (_, workers, earlier) => pool.outcome(workers, earlier, edit rng))
@@ -161,8 +161,7 @@ test "a cost that lasts two intervals passes for a response, unless the first is
 
 test "a cost that outweighs the response holds the center still, unless the wave is wider" {
   wobble_percent = each(10, 25)
-  var climber =
-    Climber.new(Settings { min_workers: 1, max_workers: 1000, start: 50, wobble_percent })
+  var climber = starting_at(50, wobble_percent)
   history = run_timed(edit climber, 2000, (_, workers, earlier) => Outcome {
     completed: 100.0 * F64(workers) * (1.0 - Cost { to_add: 0.4 }.of(workers, earlier)),
   })

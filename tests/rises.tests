@@ -1,7 +1,7 @@
 // Whatever the pool is like, a rise that costs more than half of its throughput doesn't stand.
 import climber { Advice, Climber, Interval, Settings }
 import random
-import ./pools { Wobble, run }
+import ./pools { Wobble, rising, run }
 
 // What goes wrong with a pool whose workers otherwise complete 100 jobs a second each.
 type Trouble = nothing | limit_on_workers | outage | slow_intervals | short_intervals
@@ -10,7 +10,7 @@ data Phase { trouble: Trouble, percent_left: Percent, limit: u8, extra_intervals
 type Phases = List<Phase> where it.size <= 6
 
 // A counted interval, the center that it ran under, and the advice that it got.
-data Entry { interval: Interval, center: Int, advice: Advice }
+data Counted { interval: Interval, center: Int, advice: Advice }
 
 fn run_interval(phase: Phase, workers: Int, edit rng: random.Rng) -> Interval {
   ms = rng.between(900, 1100)
@@ -35,8 +35,8 @@ fn run_interval(phase: Phase, workers: Int, edit rng: random.Rng) -> Interval {
 
 // Each phase follows a healthy stretch, so that it's likely to begin soon after a rise. Intervals
 // that don't count are mixed in, and would hide a fall if they did.
-fn run_phases(edit climber: Climber, phases: Phases, seed: u32) -> List<Entry> {
-  var rng = random.new(seed), history = List<Entry>()
+fn run_phases(edit climber: Climber, phases: Phases, seed: u32) -> List<Counted> {
+  var rng = random.new(seed), history = List<Counted>()
   for phase in phases {
     for at in 0..192 + Int(phase.extra_intervals) {
       workers = climber.workers()
@@ -51,18 +51,18 @@ fn run_phases(edit climber: Climber, phases: Phases, seed: u32) -> List<Entry> {
       trouble: Trouble = if at < 128 { :nothing } else { phase.trouble }
       interval = run_interval(Phase { ..phase, trouble }, workers, edit rng)
       center = climber.center
-      history.push(Entry { interval, center, advice: climber.report(interval) })
+      history.push(Counted { interval, center, advice: climber.report(interval) })
     }
   }
 
   history
 }
 
-fn work(entries: [Entry]) -> i128 { entries.sum(entry => entry.interval.completed) }
-fn time(entries: [Entry]) -> i128 { entries.sum(entry => entry.interval.length.micros()) }
+fn work(entries: [Counted]) -> i128 { entries.sum(entry => entry.interval.completed) }
+fn time(entries: [Counted]) -> i128 { entries.sum(entry => entry.interval.length.micros()) }
 
 // Whether the entry at `at` is the 32nd after a rise that cost more than half of the throughput.
-fn ends_costly_rise(history: [Entry], at: Int) -> Bool {
+fn ends_costly_rise(history: [Counted], at: Int) -> Bool {
   if at < 63 { return false }
   before = history[at - 63..at - 31]
   after = history[at - 31..at + 1]
@@ -104,17 +104,17 @@ test "whichever rise is taken back, each new try goes at most half as far, or ha
   start = 1 + Int(below_start)
   max_workers = start + room
   var climber = Climber.new(Settings { min_workers: 1, max_workers, start, wobble_percent })
-  _ = run(edit climber, 64, (_, workers) => 100.0 * F64(workers))
+  _ = run(edit climber, 64, rising)
 
   // Each rise is made to fail in a copy, while the original climbs on.
   while climber.center < max_workers {
     from = climber.center
-    _ = run(edit climber, 32, (_, workers) => 100.0 * F64(workers))
+    _ = run(edit climber, 32, rising)
     var failing = copy climber
     for _ in 0..3 {
       tried = failing.center - from
       expect run(edit failing, 32, (_, _) => 0.0)[31].center == from
-      _ = run(edit failing, 96, (_, workers) => 100.0 * F64(workers))
+      _ = run(edit failing, 96, rising)
       expect 1 <= failing.center - from <= max(max(1, tried / 2), from * wobble_percent / 200)
     }
   }

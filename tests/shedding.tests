@@ -1,12 +1,6 @@
 // Idle pools that shed their spare workers, and get them back when work waits.
 import climber { Advice, Climber, Interval, Settings }
-
-// The first advice is 45.
-const usual = Settings { min_workers: 1, max_workers: 256, start: 50 }
-
-fn shedding_after(intervals: Int) -> Climber {
-  Climber.new(Settings { ..usual, shed_after: intervals })
-}
+import ./pools { counts, idle_for, reasons, shed_to_8, shedding_after, usual }
 
 table Load | completed: Size | backlog: Size {
   idle     | 1000            | 0
@@ -26,20 +20,12 @@ fn apply(edit climber: Climber, loads: [Load]) -> List<Advice> {
   loads.map(load => report(edit climber, load, climber.workers()))
 }
 
-fn idle_for(edit climber: Climber, intervals: Size) -> List<Advice> {
-  apply(edit climber, List.filled(intervals, Load.idle))
-}
-
-fn counts(history: [Advice]) -> List<Int> { history.map(advice => advice.workers) }
-
 test "the last of each row of idle intervals sheds a tenth" {
   var climber = shedding_after(3)
   history = idle_for(edit climber, 9)
   expect counts(history) == [45, 45, 41, 41, 41, 37, 37, 37, 34]
   expect history.all(advice => advice.center == 50)
-  for row in history.chunks(3) {
-    expect row.map(advice => advice.reason) == [:no_backlog, :no_backlog, :shed]
-  }
+  for row in history.chunks(3) { expect reasons(row) == [:no_backlog, :no_backlog, :shed] }
 }
 
 test "a backlog breaks the row of idle intervals" {
@@ -68,27 +54,21 @@ test "shedding stops at the minimum" {
   var climber = Climber.new(Settings { ..usual, min_workers: 40, shed_after: 1 })
   history = apply(edit climber, [:idle, :idle, :idle, :waiting])
   expect counts(history) == [41, 40, 40, 45]
-  expect history.map(advice => advice.reason) == [:shed, :shed, :no_backlog, :restored]
+  expect reasons(history) == [:shed, :shed, :no_backlog, :restored]
 }
 
 test "equal bounds leave nothing to shed" {
   var climber = Climber.new(Settings { min_workers: 7, max_workers: 7, start: 7, shed_after: 1 })
   history = apply(edit climber, [:idle, :waiting])
   expect counts(history) == [7, 7]
-  expect history.map(advice => advice.reason) == [:no_backlog, :no_room]
-}
-
-fn shed_to_8() -> Climber {
-  var climber = shedding_after(1)
-  expect idle_for(edit climber, 20)[19].workers == 8
-  climber
+  expect reasons(history) == [:no_backlog, :no_room]
 }
 
 test "waiting work gets a quarter more, then double, and then the full count" {
   var climber = shed_to_8()
   history = apply(edit climber, [:waiting, :waiting, :waiting, :waiting])
   expect counts(history) == [10, 20, 45, 55]
-  expect history.map(advice => advice.reason) == [:restored, :restored, :restored, :measuring]
+  expect reasons(history) == [:restored, :restored, :restored, :measuring]
 }
 
 test "an idle interval breaks the row of restored ones" {
@@ -126,7 +106,7 @@ test "an unapplied interval neither adds to the restored row nor breaks it, even
   ]
 
   expect counts(history) == [10, 10, 10, 20]
-  expect history.map(advice => advice.reason) == [:restored, :not_applied, :not_applied, :restored]
+  expect reasons(history) == [:restored, :not_applied, :not_applied, :restored]
 }
 
 test "doubling the largest pool stops at the full count" {
@@ -140,8 +120,7 @@ test "doubling the largest pool stops at the full count" {
 fn run_interrupted(edit climber: Climber, intervals: Size, throughput: fn(Int) -> Size) -> Advice {
   var history = List<Advice>()
   for _ in 0..intervals {
-    expect apply(edit climber, [:idle, :idle, :stalled]).map(advice => advice.reason)
-      == [:shed, :shed, :restored]
+    expect reasons(apply(edit climber, [:idle, :idle, :stalled])) == [:shed, :shed, :restored]
     workers = climber.workers()
     history.push(climber.report(Interval { completed: throughput(workers), backlog: 100, workers }))
   }

@@ -2,7 +2,7 @@
 // and the rules that must always hold.
 import climber { Advice, Climber, Interval, Reason, Settings }
 import random
-import ./pools { Wobble, hill }
+import ./pools { Wobble, hill, reasons }
 
 // The rules on shedding as README.md words them, on top of a climber that doesn't shed.
 type Model {
@@ -80,7 +80,7 @@ fn Pool.settings(self) -> Settings {
 }
 
 // The changes of the maximum that came before an interval, each with the count that it left.
-data Entry { changes: List<(Int, Int)>, interval: Interval, advice: Advice }
+data Step { changes: List<(Int, Int)>, interval: Interval, advice: Advice }
 
 // How likely the maximum is to change before an interval, and to change again after that.
 table Changes | chance: F64 {
@@ -98,9 +98,9 @@ fn draw_maximum(climber: Climber, edit rng: random.Rng) -> Int {
 
 // Spells of idleness and of work come and go. Throughput peaks at 60 workers, but it stops for a
 // while now and then, which gets moves taken back. Some intervals run another count.
-fn Pool.history(self, shed_after: Int, how_often: Changes) -> List<Entry> {
+fn Pool.history(self, shed_after: Int, how_often: Changes) -> List<Step> {
   var climber = Climber.new(Settings { ..@settings(), shed_after }), rng = random.new(@seed)
-  var history = List<Entry>(), idle_chance = 0.0, is_stopped = false
+  var history = List<Step>(), idle_chance = 0.0, is_stopped = false
   for _ in 0..3000 {
     if rng.chance(0.03) { idle_chance = [0.0, 0.0, 0.3, 0.7, 1.0][rng.below(5)] }
     if rng.chance(if is_stopped { 0.015 } else { 0.003 }) { is_stopped = not is_stopped }
@@ -118,7 +118,7 @@ fn Pool.history(self, shed_after: Int, how_often: Changes) -> List<Entry> {
     interval = Interval { completed, backlog, workers }
     advice = climber.report(interval)
     expect climber.workers() == advice.workers
-    history.push(Entry { changes, interval, advice })
+    history.push(Step { changes, interval, advice })
   }
 
   history
@@ -126,7 +126,7 @@ fn Pool.history(self, shed_after: Int, how_often: Changes) -> List<Entry> {
 
 test "every advice is the plain model's" (pool: Pool, shed_after: Row) {
   var model = Model.new(pool.settings(), shed_after)
-  for Entry { changes, interval, advice } in pool.history(shed_after, each(Changes.all)) {
+  for Step { changes, interval, advice } in pool.history(shed_after, each(Changes.all)) {
     for (max_workers, workers) in changes {
       model.set_max_workers(max_workers)
       expect workers == model.latest.workers
@@ -141,7 +141,7 @@ test "shedding changes nothing that's learned, and never keeps work waiting for 
   shed_after: Row,
 ) {
   var plain = Climber.new(pool.settings()), advised = plain.workers(), waited = 0
-  for Entry { changes, interval, advice } in pool.history(shed_after, each(Changes.all)) {
+  for Step { changes, interval, advice } in pool.history(shed_after, each(Changes.all)) {
     for (max_workers, workers) in changes {
       plain.set_max_workers(max_workers)
       advised = workers
@@ -166,7 +166,7 @@ test "whatever the maximum does, it's never passed, and only a clear response ra
   shed_after: Row,
 ) {
   var max_workers = pool.settings().max_workers, center = pool.min_workers + Int(pool.room)
-  for Entry { changes, advice, .. } in pool.history(
+  for Step { changes, advice, .. } in pool.history(
     shed_after,
     each(Changes.rare, Changes.frequent),
   ) {
