@@ -1,5 +1,5 @@
 // Workloads that drift steadily, in pools that take time to change their count.
-import climber { Interval }
+import climber { Advice, Climber, Interval }
 import random
 import ./pools { Delays, Outcome, Wobble, falling, run, run_timed, starting_at }
 
@@ -17,19 +17,27 @@ test "shrinking throughput doesn't raise a pool that's slow to drop workers" {
   expect history.all(advice => advice.center <= 50)
 }
 
+// A pool whose throughput grows with the time `now`, whatever the count. Adding workers takes it
+// `to_add` intervals, which it doesn't report.
+data SlowPool { to_add: Int, ran: Int, now: Int = 0 }
+
+// Runs and reports an interval that has work waiting.
+fn SlowPool.run(edit self, edit climber: Climber) -> Advice {
+  workers = climber.workers()
+  @now += if workers > @ran { 1 + @to_add } else { 1 }
+  @ran = workers
+  climber.report(Interval { completed: 10_000 + 10 * @now, backlog: 1, workers })
+}
+
 test "a slow pool that's idle now and then, like clockwork, isn't raised by a drift" {
   busy_for = each(1, 3, 4, 5, 6, 7, 8, 10)
-  to_add = each(1..=3)
-  var climber = starting_at(50), now = 0, ran = climber.workers()
+  var climber = starting_at(50)
+  var pool = SlowPool { to_add: each(1..=3), ran: climber.workers() }
   for at in 0..1024 {
-    workers = climber.workers()
-    now += if workers > ran { 1 + to_add } else { 1 }
-    expect climber.report(Interval { completed: 10_000 + 10 * now, backlog: 1, workers }).center
-      <= 50
-    ran = workers
+    expect pool.run(edit climber).center <= 50
     if at % busy_for == 0 {
       _ = climber.report(Interval { completed: 0, backlog: 0, workers: climber.workers() })
-      now += 1
+      pool.now += 1
     }
   }
 }
@@ -154,19 +162,15 @@ test "a slope that's stronger than the drift is climbed, however long a change t
 test "a slow pool that's left no room, like clockwork, isn't raised by a drift" {
   busy_for = each(1..=4)
   phase = each(0..busy_for)
-  to_add = each(1..=3)
-  var climber = starting_at(1), now = 0, ran = climber.workers()
+  var climber = starting_at(1)
+  var pool = SlowPool { to_add: each(1..=3), ran: climber.workers() }
   for at in 0..1024 {
-    workers = climber.workers()
-    now += if workers > ran { 1 + to_add } else { 1 }
-    expect climber.report(Interval { completed: 10_000 + 10 * now, backlog: 1, workers }).center
-      == 1
-    ran = workers
+    expect pool.run(edit climber).center == 1
     if at % busy_for == phase {
       climber.set_max_workers(1)
       expect climber.report(Interval { completed: 1, backlog: 1, workers: 1 }).reason == :no_room
       climber.set_max_workers(1000)
-      now += 1
+      pool.now += 1
     }
   }
 }
@@ -174,19 +178,15 @@ test "a slow pool that's left no room, like clockwork, isn't raised by a drift" 
 test "a slow pool that's cut like clockwork, and stalls each time, isn't raised by a drift" {
   busy_for = each(1..=4)
   phase = each(0..busy_for)
-  to_add = each(1..=3)
-  var climber = starting_at(1000), now = 0, ran = climber.workers()
+  var climber = starting_at(1000)
+  var pool = SlowPool { to_add: each(1..=3), ran: climber.workers() }
   for at in 0..512 {
-    workers = climber.workers()
-    now += if workers > ran { 1 + to_add } else { 1 }
     center = climber.center
-    expect climber.report(Interval { completed: 10_000 + 10 * now, backlog: 1, workers }).center
-      <= center
-    ran = workers
+    expect pool.run(edit climber).center <= center
     if at % busy_for == phase {
       climber.set_max_workers(climber.center - 1)
       climber.set_max_workers(1000)
-      now += 1
+      pool.now += 1
     }
   }
 }

@@ -117,6 +117,23 @@ pub fn run(
   history.map(entry => entry.advice)
 }
 
+// The two ways to report a backlog that README.md allows.
+pub type Backlog = left_at_end | least_seen
+
+// A pool that runs its advice, and whose jobs wait until a worker is free.
+pub data Queue { reports: Backlog = :left_at_end, left: Int = 0 }
+
+// Runs and reports one interval, in which each worker can complete `per_worker` jobs.
+pub fn Queue.run(edit self, edit climber: Climber, arrivals: Int, per_worker: Int = 100) -> Entry {
+  workers = climber.workers()
+  at_start = @left
+  completed = min(at_start + arrivals, per_worker * workers)
+  @left += arrivals - completed
+  backlog = if @reports == :least_seen { min(at_start, @left) } else { @left }
+  interval = Interval { completed, backlog, workers }
+  Entry { interval, advice: climber.report(interval) }
+}
+
 // Reports intervals that each ran the advice, and had no work waiting.
 pub fn idle_for(edit climber: Climber, intervals: Size) -> List<Advice> {
   List.filled_by(intervals, _ => {

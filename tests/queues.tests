@@ -1,20 +1,13 @@
 // A queue that's often idle, and stalls now and then. README.md gives this limit.
-import climber { Interval, Reason }
-import ./pools { starting_at }
-
-type Report = left_at_end | least_seen
+import climber { Reason }
+import ./pools { Backlog, Queue, starting_at }
 
 // Returns the reason of each report, and the jobs that its interval left.
-fn stalling_queue(report: Report) -> List<(Reason, Int)> {
-  var climber = starting_at(60), left = 0
+fn stalling_queue(reports: Backlog) -> List<(Reason, Int)> {
+  var climber = starting_at(60), queue = Queue { reports }
   List.filled_by(20_000, at => {
-    workers = climber.workers()
-    at_start = left
-    left += 5000
-    completed = if at % 11 == 0 { 0 } else { min(left, 100 * workers) }
-    left -= completed
-    backlog = if report == :least_seen { min(at_start, left) } else { left }
-    (climber.report(Interval { completed, backlog, workers }).reason, left)
+    entry = queue.run(edit climber, arrivals: 5000, per_worker: if at % 11 == 0 { 0 } else { 100 })
+    (entry.advice.reason, queue.left)
   })
 }
 

@@ -1,7 +1,7 @@
 // The rules in NOTES.md, tried on odd input and on pools that are less tidy than a formula.
 import climber { Climber, Interval, Length, Settings }
 import random
-import ./pools { hill, run, starting_at }
+import ./pools { Queue, hill, run, starting_at }
 
 test "any intervals give a count in bounds and a confidence from 0 to 1" (
   work: List<(Size, Length)>,
@@ -54,17 +54,15 @@ test "idle and unapplied intervals don't change later advice" (seed: u32) {
 }
 
 test "a pool with a queue grows until it keeps up, and no further" {
-  var rng = random.new(each(1..=4)), climber = starting_at(1), backlog = 0
+  var rng = random.new(each(1..=4)), climber = starting_at(1), queue = Queue {}
   for at in 0..5000 {
-    workers = climber.workers()
-    waiting = min(backlog, 5000) + rng.between(1800, 2200)  // Callers give up on a long queue.
-    completed = min(waiting, workers * rng.between(95, 105))
-    backlog = waiting - completed
-    advice = climber.report(Interval { completed, backlog, workers })
+    queue.left = min(queue.left, 5000)  // Callers give up on a long queue.
+    arrivals = rng.between(1800, 2200)
+    advice = queue.run(edit climber, arrivals, per_worker: rng.between(95, 105)).advice
 
     // The work needs 20 workers, and one stride is at most half of the center.
     expect advice.center <= 33
-    if at > 2000 { expect backlog < 1000 }
+    if at > 2000 { expect queue.left < 1000 }
   }
 }
 

@@ -1,6 +1,6 @@
 // Idle pools that shed their spare workers, and get them back when work waits.
 import climber { Advice, Climber, Interval, Settings }
-import ./pools { counts, idle_for, reasons, shed_to_8, shedding_after, usual }
+import ./pools { Queue, counts, idle_for, reasons, shed_to_8, shedding_after, usual }
 
 table Load | completed: Size | backlog: Size {
   idle     | 1000            | 0
@@ -149,17 +149,13 @@ test "a rise and its undoing wait while workers are shed" {
 // Runs 2,000 intervals of a queue whose jobs arrive at the start of each, and returns the last
 // 1,000. A worker completes up to 100 jobs.
 fn run_queue(edit climber: Climber, later_arrivals: Size) -> List<Interval> {
-  var history = List<Interval>(), backlog = 0
-  for at in 0..2000 {
-    workers = climber.workers()
-    backlog += if at < 1000 { 450 } else { later_arrivals }
-    completed = min(backlog, 100 * workers)
-    backlog -= completed
-    history.push(Interval { completed, backlog, workers })
-    expect climber.report(history[at]).center == 50
-  }
+  var queue = Queue {}
+  history = List.filled_by(2000, at => {
+    queue.run(edit climber, arrivals: if at < 1000 { 450 } else { later_arrivals })
+  })
 
-  history[1000..]
+  expect history.all(entry => entry.advice.center == 50)
+  history[1000..].map(entry => entry.interval)
 }
 
 test "a steady queue runs just the workers that it needs" {

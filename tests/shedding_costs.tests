@@ -1,26 +1,20 @@
 // What shedding saves and costs in a busy queue. README.md gives these figures.
-import climber { Climber, Interval, Settings }
+import climber { Climber, Settings }
 import random
-
-type Report = left_at_end | least_seen
+import ./pools { Backlog, Queue, usual }
 
 // Averages over all intervals. The jobs that are waiting are those left at an interval's end.
 data Costs { workers: F64, percent_with_wait: F64, jobs_waiting: F64 }
 
 // About 2,000 jobs arrive evenly through each interval, and a worker completes up to 100.
-fn costs(shed_after: Int?, report: Report) -> Costs {
-  var climber = Climber.new(Settings { min_workers: 1, max_workers: 256, start: 50, shed_after })
-  var rng = random.new(1), history = List<(Int, Int)>(), left = 0
-  for _ in 0..22_000 {
-    workers = climber.workers()
-    at_start = left
-    left += (2000.0 + 200.0 * rng.normal()).to_int_clamped(0, 1 << 56)
-    completed = min(left, 100 * workers)
-    left -= completed
-    backlog = if report == :least_seen { min(at_start, left) } else { left }
-    _ = climber.report(Interval { completed, backlog, workers })
-    history.push((workers, left))
-  }
+fn costs(shed_after: Int?, reports: Backlog) -> Costs {
+  var climber = Climber.new(Settings { ..usual, shed_after })
+  var rng = random.new(1), queue = Queue { reports }
+  history = List.filled_by(22_000, _ => {
+    arrivals = (2000.0 + 200.0 * rng.normal()).to_int_clamped(0, 1 << 56)
+    entry = queue.run(edit climber, arrivals)
+    (entry.interval.workers, queue.left)
+  })
 
   settled = history[2000..]
   size = F64(settled.size)
@@ -49,5 +43,5 @@ test "a longer row keeps less work waiting, and reporting the least backlog keep
 }
 
 test "without the setting, that queue keeps all of its workers and no work waits" {
-  expect costs(none, each(Report.all)).rounded() == "45, 0.0%, 0.0"
+  expect costs(none, each(Backlog.all)).rounded() == "45, 0.0%, 0.0"
 }
