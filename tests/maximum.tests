@@ -2,7 +2,7 @@
 import climber { Advice, Climber, Interval, Settings }
 import ./pools {
   counts, ending, falling, idle_for, just_fallen, just_risen, needs_50, reasons, rising, run,
-  shed_to_8, shedding_after, usual,
+  shed_to_8, shedding_after, starting_at, usual,
 }
 
 fn busy_for(edit climber: Climber, intervals: Size) -> List<Advice> {
@@ -204,4 +204,16 @@ test "with no room to go back, a finding for more ends a doubt as the first of a
 
   climber.set_max_workers(256)
   expect counts(busy_for(edit climber, 4)).max() == some(max_workers + max_workers / 10)
+}
+
+test "a trial stays within a cut, and gets its count back when that's lifted" {
+  var climber = starting_at(50)
+  _ = run(edit climber, 96, falling)
+  climber.set_max_workers(52)
+  needs_55 = run(edit climber, 320, (_, workers) => if workers >= 55 { 5000.0 } else { 0.0 })
+  expect needs_55.map(advice => advice.workers).max() == some(52) and climber.center == 45
+
+  climber.set_max_workers(1000)
+  expect run(edit climber, 96, (_, workers) => if workers >= 55 { 5000.0 } else { 0.0 })
+    .any(advice => advice.reason == :fall_undone)
 }
