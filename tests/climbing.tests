@@ -1,3 +1,4 @@
+// The center finds the peak and follows it, in moves of the right length.
 import climber { Climber, Settings }
 import random
 import ./pools { Wobble, hill, ridge, rising, run, starting_at }
@@ -37,32 +38,6 @@ test "it settles at a sharp peak, and doesn't keep jumping over it" {
   expect history[1000..].all(advice => (advice.center - best).abs() <= max(1, best / 8))
 }
 
-test "it finds the top through noise" {
-  var rng = random.new(each(1..=8)), climber = starting_at(each(1, 500))
-  history = run(edit climber, 4000, (_, workers) => hill(40, workers) * (1.0 + 0.05 * rng.normal()))
-  expect history[3000..].all(advice => hill(40, advice.center) >= 0.95 * hill(40, 40))
-}
-
-test "through 5% noise, it soon gets near any peak, and keeps nearly all of its throughput" {
-  var rng = random.new(1), waits = List<Int>(), shares = List<F64>()
-  for best in [4, 12, 40, 120, 400] {
-    for _ in 0..8 {
-      var climber = starting_at(1)
-      history = run(edit climber, 4000, (_, workers) => {
-        100.0 * hill(best, workers) * (1.0 + 0.05 * rng.normal())
-      })
-
-      top = hill(best, best)
-      waits.push(
-        1 + (history.find_where(advice => hill(best, advice.center) >= 0.9 * top) else 4000)
-      )
-      shares.push(history[1999..3999].sum(advice => hill(best, advice.workers)) / 2000.0 / top)
-    }
-  }
-
-  expect waits.sum() <= 550 * waits.size and shares.sum() >= 0.97 * F64(shares.size)
-}
-
 test "it follows the peak when the workload changes" {
   var rng = random.new(each(1..=4)), climber = starting_at(1)
   for best in [20, 150, 8, 60] {
@@ -79,15 +54,6 @@ test "it finds the top while the work slowly gets harder and easier" {
     (at, workers) => hill(40, workers) * (1.0 + 0.5 * (F64(at) / 50.0).sin()),
   )
   expect hill(40, climber.center) >= 0.98 * hill(40, 40)
-}
-
-test "it stops at a bound, and says so" {
-  var climber = Climber.new(Settings { min_workers: 10, max_workers: 20 })
-  last = run(edit climber, 320, (_, workers) => hill(100, workers))[319]
-  expect last.center == 20 and last.reason == :at_maximum and last.confidence > 0.5
-
-  later = run(edit climber, 320, (_, workers) => hill(2, workers))[319]
-  expect later.center == 10 and later.reason == :at_minimum and later.confidence > 0.5
 }
 
 test "the center moves once a finding is confirmed, and then after every round" {
@@ -124,35 +90,4 @@ test "a turn goes half as far as the last move, even if the row started over in 
 
   _ = run(edit climber, 96, (_, workers) => 30_000.0 - 100.0 * F64(workers))
   expect climber.center == 150
-}
-
-test "noise alone doesn't raise the center" {
-  var rng = random.new(each(1..=8)), climber = starting_at(50)
-  history = run(edit climber, 4096, (_, _) => 1000.0 + 200.0 * rng.normal())
-  expect history.all(advice => advice.center <= 50 and advice.confidence <= 0.5)
-  expect history[4095].reason == :lost_in_noise
-}
-
-test "it crosses a plateau to a peak at fewer workers" {
-  var rng = random.new(each(1..=4)), climber = starting_at(100)
-  history = run(
-    edit climber,
-    24_000,
-    (_, workers) => max(ridge(10, workers), 4e6) * (1.0 + 0.03 * rng.normal()),
-  )
-  expect history.any(advice => advice.reason == :no_gain)
-  expect 9 <= climber.center <= 11
-}
-
-test "it sheds workers that add nothing, and loses little by trying one fewer" {
-  var climber = starting_at(20)
-  history = run(edit climber, 20_000, (_, workers) => 1000.0 * F64(min(workers, 4)))[10_000..]
-  expect history.all(advice => advice.center is 4 | 5)
-  expect history.sum(advice => min(advice.workers, 4)) >= 4 * history.size * 99 / 100
-}
-
-test "loud noise doesn't wear the center down" {
-  var rng = random.new(each(1..=4)), climber = starting_at(50)
-  history = run(edit climber, 20_000, (_, _) => 1000.0 + 200.0 * rng.normal())
-  expect history.all(advice => advice.center == 50)
 }

@@ -1,4 +1,5 @@
-// Pools whose throughput follows the worker count late.
+// Pools that apply their advice late, or whose throughput follows the count late.
+import climber { Interval }
 import random
 import ./pools { Wobble, counts, hill, run, starting_at }
 
@@ -33,4 +34,26 @@ test "workers that all pull their weight are never said to add nothing, however 
 
   // With a longer delay, the response can look reversed.
   if half_intervals <= 2 { expect history.all(advice => advice.center >= start) }
+}
+
+test "a pool that takes an interval to apply its advice still finds the top" {
+  var climber = starting_at(1), workers = 1
+  for _ in 0..3000 {
+    advised = climber.workers()
+    completed = hill(40, workers).to_int_clamped(0, 1 << 56)
+    _ = climber.report(Interval { completed, backlog: 1, workers })
+    workers = advised
+  }
+
+  expect hill(40, climber.center) >= 0.98 * hill(40, 40)
+}
+
+test "jobs that run on into the next interval don't hide the top" {
+  var climber = starting_at(each(1, 500)), earlier = 1
+  _ = run(
+    edit climber,
+    3000,
+    (_, workers) => (hill(40, replace(edit earlier, workers)) + hill(40, workers)) / 2.0,
+  )
+  expect hill(40, climber.center) >= 0.98 * hill(40, 40)
 }

@@ -1,8 +1,9 @@
 // Pools whose maximum changes while they run.
 import climber { Advice, Climber, Interval, Settings }
+import ./histories { Changes, Pool, Row, Step }
 import ./pools {
-  counts, ending, falling, idle_for, just_fallen, just_risen, needs_50, reasons, rising, run,
-  shed_to_8, shedding_after, starting_at, usual,
+  counts, ending, falling, idle_for, just_fallen, just_risen, needs_50, reasons, report_busy,
+  rising, run, shed_to_8, shedding_after, starting_at, usual,
 }
 
 fn busy_for(edit climber: Climber, intervals: Size) -> List<Advice> {
@@ -216,4 +217,43 @@ test "a trial stays within a cut, and gets its count back when that's lifted" {
   climber.set_max_workers(1000)
   expect run(edit climber, 96, (_, workers) => if workers >= 55 { 5000.0 } else { 0.0 })
     .any(advice => advice.reason == :fall_undone)
+}
+
+test "a maximum that's refused, or that's no change, leaves no trace" {
+  var climber = Climber.new(Settings { min_workers: 10, max_workers: 55, start: 50, shed_after: 2 })
+  for _ in 0..each(0, 1, 100) { _ = report_busy(edit climber, 100 * climber.workers()) }
+  for _ in 0..each(0, 3) {
+    _ = climber.report(Interval { completed: 0, backlog: 0, workers: climber.workers() })
+  }
+
+  var untouched = copy climber
+  expect climber.set_max_workers(9) fails :max_below_min
+  climber.set_max_workers(55)
+  expect climber.max_workers == 55 and climber.workers() == untouched.workers()
+  for at in 0..200 {
+    workers = untouched.workers()
+    interval = Interval { completed: 100 * workers, backlog: if at < 2 { 0 } else { 1 }, workers }
+    expect climber.report(interval) == untouched.report(interval)
+  }
+}
+
+test "whatever the maximum does, it's never passed, and only a clear response raises the center" (
+  pool: Pool,
+  shed_after: Row,
+) {
+  var max_workers = pool.settings().max_workers, center = pool.min_workers + Int(pool.room)
+  for Step { changes, advice, .. } in pool.history(
+    shed_after,
+    each(Changes.rare, Changes.frequent),
+  ) {
+    for (changed, workers) in changes {
+      max_workers = changed
+      center = min(center, changed)
+      expect pool.min_workers <= workers <= max_workers
+    }
+
+    expect pool.min_workers <= advice.workers <= max_workers and advice.center <= max_workers
+    if advice.center > center { expect advice.confidence > 0.5 }
+    center = advice.center
+  }
 }

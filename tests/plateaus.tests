@@ -1,5 +1,6 @@
 // Pools whose throughput goes up in steps, and is level between them.
-import ./pools { Entry, Outcome, Wobble, run, run_timed, starting_at, work_per_second }
+import random
+import ./pools { Entry, Outcome, Wobble, ridge, run, run_timed, starting_at, work_per_second }
 
 // There are 64 equal shards, so 64 workers or more give 64,000, and 32 to 63 give half of that.
 fn sharded(wobble_percent: Int) -> List<Entry> {
@@ -52,4 +53,22 @@ test "a pool that starts on its best plateau is never lowered off it" (
   })
 
   expect history.all(advice => advice.center >= edge)
+}
+
+test "it crosses a plateau to a peak at fewer workers" {
+  var rng = random.new(each(1..=4)), climber = starting_at(100)
+  history = run(
+    edit climber,
+    24_000,
+    (_, workers) => max(ridge(10, workers), 4e6) * (1.0 + 0.03 * rng.normal()),
+  )
+  expect history.any(advice => advice.reason == :no_gain)
+  expect 9 <= climber.center <= 11
+}
+
+test "it sheds workers that add nothing, and loses little by trying one fewer" {
+  var climber = starting_at(20)
+  history = run(edit climber, 20_000, (_, workers) => 1000.0 * F64(min(workers, 4)))[10_000..]
+  expect history.all(advice => advice.center is 4 | 5)
+  expect history.sum(advice => min(advice.workers, 4)) >= 4 * history.size * 99 / 100
 }

@@ -134,6 +134,11 @@ pub fn Queue.run(edit self, edit climber: Climber, arrivals: Int, per_worker: In
   Entry { interval, advice: climber.report(interval) }
 }
 
+// Reports one interval that ran the advice, and had work waiting.
+pub fn report_busy(edit climber: Climber, completed: Size) -> Advice {
+  climber.report(Interval { completed, backlog: 1, workers: climber.workers() })
+}
+
 // Reports intervals that each ran the advice, and had no work waiting.
 pub fn idle_for(edit climber: Climber, intervals: Size) -> List<Advice> {
   List.filled_by(intervals, _ => {

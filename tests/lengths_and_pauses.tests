@@ -1,6 +1,7 @@
-// Pools whose time is spread unevenly over their intervals.
+// Pools whose intervals differ in length, as when they pause.
+import climber { Interval }
 import random
-import ./pools { Entry, Outcome, hill, run_timed, starting_at, work_per_second }
+import ./pools { Entry, Outcome, hill, report_busy, run_timed, starting_at, work_per_second }
 
 // Every fifth interval has a pause that grows with the count. The best is 2,500 a second, at 50.
 fn pausing_from(start: Int) -> List<Entry> {
@@ -55,4 +56,33 @@ test "the peak is found through frequent pauses" (best: Count, phase: u8) {
   pauses = Pauses { best, period: each(2, 3, 5, 6, 7), phase, are_random: false, seed: 0 }
   last = pauses.history(start: best / 5)[5999]
   expect hill(best, last.advice.center) >= 0.8 * hill(best, best)
+}
+
+test "a timer that runs late with more workers isn't taken for more throughput" {
+  tick = each(1ms, 1us)
+  var climber = starting_at(50, max_workers: 100)
+  for _ in 0..2000 {
+    ticks = 1000 + 4 * climber.workers()
+    interval = Interval {
+      completed: 7 * ticks,
+      backlog: 1,
+      workers: climber.workers(),
+      length: ticks * tick,
+    }
+
+    expect climber.report(interval).center <= 50
+  }
+}
+
+test "equal intervals give the same counts, whatever their length" {
+  length = each(1us, 100ms, 24h)
+  var timed = starting_at(5, max_workers: 100), untimed = starting_at(5, max_workers: 100)
+  for _ in 0..2000 {
+    workers = timed.workers()
+    completed = min(workers, 30) / 2
+    advice = timed.report(Interval { completed, backlog: 1, workers, length })
+    expect advice.workers == report_busy(edit untimed, completed).workers
+  }
+
+  expect timed.center > 5
 }
