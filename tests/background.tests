@@ -1,7 +1,7 @@
 // Background load that has a rhythm of its own, such as a job that runs on a timer.
 import math { tau }
 import random
-import ./pools { Delays, hill, rising, run, starting_at }
+import ./pools { Delays, hill, report_busy, rising, run, starting_at }
 
 test "a regular burst doesn't raise the center" {
   period = each(2..=64)
@@ -82,4 +82,25 @@ test "a background that copies the wave can move the center once, if it begins d
   expect run(edit climber, 128, rising)[127].center == 65
   history = run(edit climber, 4000, (at, _) => if at % 4 is 1 | 2 { 6500.0 } else { 4500.0 })
   expect history[31..].all(advice => advice.center == 85)
+}
+
+// README.md gives these two limits.
+test "a regular empty interval can hold the center still" {
+  period = each(8, 9, 12)
+  var climber = starting_at(10)
+  history = run(edit climber, 5000, (at, workers) => {
+    if at % period == 0 { 0.0 } else { hill(50, workers).floor() }
+  })
+
+  expect history.all(advice => advice.center == 10)
+}
+
+test "a second climber on the same work and timer passes for a response" {
+  var first = starting_at(50), second = starting_at(50)
+  centers = List.filled_by(384, _ => {
+    completed = 100 * second.workers()
+    (report_busy(edit first, completed).center, report_busy(edit second, completed).center)
+  })
+
+  expect centers[95] == (55, 55) and centers[383] == (1000, 1000)
 }

@@ -91,3 +91,11 @@ test "a turn goes half as far as the last move, even if the row started over in 
   _ = run(edit climber, 96, (_, workers) => 30_000.0 - 100.0 * F64(workers))
   expect climber.center == 150
 }
+
+// README.md gives this limit.
+test "the wave gets little from a peak that's one count wide" {
+  var climber = starting_at(1)
+  history = run(edit climber, 20_000, (_, workers) => if workers == 2 { 2000.0 } else { 1000.0 })
+  expect climber.center == 2
+  expect history.count(advice => advice.workers == 2) < history.size / 10
+}

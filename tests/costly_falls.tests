@@ -1,9 +1,10 @@
 // A fall that costs more than half of the throughput is doubted, and taken back once an old count
 // is clearly better.
-import climber { Climber, Interval }
+import climber { Climber, Interval, Settings }
 import random
 import ./pools {
-  Wobble, distinct_counts, falling, just_fallen, needs_50, rising, run, starting_at, up_to_256,
+  Wobble, distinct_counts, falling, just_fallen, moves, needs_50, rising, run, starting_at,
+  up_to_256,
 }
 
 // Deadlocks with fewer than `limit` workers, and gains nothing from more.
@@ -267,6 +268,17 @@ fn rounds_in_doubt(rounds: Size, throughput: fn(Int) -> F64) -> List<List<Int>> 
 test "the old sides take turns for a trial, from a doubt's second round" {
   expect rounds_in_doubt(5, _ => 0.0)
     == [[41, 50], [41, 45, 50], [41, 50, 55], [41, 45, 50], [41, 50, 55]]
+}
+
+test "if the old low side is still on the wave, the old high side gets its trials" {
+  var climber = Climber.new(Settings { min_workers: 45, max_workers: 1000, start: 50 })
+  history =
+    run(edit climber, 256, (at, workers) => if at < 96 { falling(at, workers) } else { 0.0 })
+  expect moves(50, history) == [(96, 45)] and history[127].reason == :fall_in_doubt
+
+  // Each advice is run in the interval after it.
+  expect history[127..255].chunks(32).map(round => distinct_counts(round))
+    == [[45, 50], [45, 50, 55], [45, 50, 55], [45, 50, 55]]
 }
 
 test "a count that does better in its trial stays, until it has taken the fall back" {

@@ -199,3 +199,19 @@ test "one cut leaves a slope that's weaker than the drift as clear as it was" {
   later = run(edit climber, 80, (at, workers) => F64(26_000 + 1000 * at + 10 * workers))
   expect history[15].center == 50 and later[79].reason == :more_is_better
 }
+
+// README.md gives this limit.
+test "a drift can raise a slow pool that has every third interval left out" {
+  var climber = starting_at(50)
+  _ = run_timed(
+    edit climber,
+    3000,
+    (at, _, _) => Outcome {
+      completed: 10_000.0 + 10.0 * F64(at),
+      missing_workers: if at % 3 == 0 { 1 } else { 0 },
+    },
+    Delays { to_add: 3 },
+  )
+
+  expect climber.center == 266
+}

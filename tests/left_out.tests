@@ -40,3 +40,14 @@ test "idle and unapplied intervals don't change later advice" (seed: u32) {
     expect run(edit interrupted, 1, (_, ran) => hill(40, ran)) == [expected]
   }
 }
+
+// README.md gives this limit.
+test "a count that the pool can't reach ends all learning" {
+  var climber = starting_at(50)
+  history = List.filled_by(5000, _ => {
+    workers = min(climber.workers(), 52)
+    climber.report(Interval { completed: 100 * workers, backlog: 100, workers })
+  })
+
+  expect history[1..].all(advice => advice.workers == 55 and advice.reason == :not_applied)
+}

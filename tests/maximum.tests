@@ -2,8 +2,8 @@
 import climber { Advice, Climber, Interval, Settings }
 import ./histories { Changes, Pool, Row, Step }
 import ./pools {
-  counts, ending, falling, idle_for, just_fallen, just_risen, needs_50, reasons, report_busy,
-  rising, run, shed_to_8, shedding_after, starting_at, usual,
+  counts, distinct_counts, ending, falling, idle_for, just_fallen, just_risen, needs_50, reasons,
+  report_busy, rising, run, shed_to_8, shedding_after, starting_at, usual,
 }
 
 fn busy_for(edit climber: Climber, intervals: Size) -> List<Advice> {
@@ -256,4 +256,27 @@ test "whatever the maximum does, it's never passed, and only a clear response ra
     if advice.center > center { expect advice.confidence > 0.5 }
     center = advice.center
   }
+}
+
+// README.md gives these two limits.
+test "a maximum that moves the wave's high side at every report hides the response" {
+  var climber = starting_at(50)
+  for report in 1..=512 {
+    climber.set_max_workers(if report % 2 == 1 { 52 } else { 55 })
+    advice = run(edit climber, 1, rising)[0]
+    expect advice.center == 50
+    if report % 32 == 0 {
+      expect advice.reason == :lost_in_noise and advice.confidence == 0.0
+    }
+  }
+}
+
+test "a cut below the count that a pool needs stops it for good" {
+  var climber = starting_at(50)
+  climber.set_max_workers(10)
+  climber.set_max_workers(1000)
+  expect climber.workers() == 9
+  history =
+    run(edit climber, 5000, (at, workers) => if workers >= 20 { rising(at, workers) } else { 0.0 })
+  expect history.all(advice => advice.center == 10) and distinct_counts(history) == [9, 11]
 }

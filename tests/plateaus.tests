@@ -1,6 +1,8 @@
 // Pools whose throughput goes up in steps, and is level between them.
 import random
-import ./pools { Entry, Outcome, Wobble, ridge, run, run_timed, starting_at, work_per_second }
+import ./pools {
+  Entry, Outcome, Wobble, moves, ridge, run, run_timed, starting_at, work_per_second,
+}
 
 // There are 64 equal shards, so 64 workers or more give 64,000, and 32 to 63 give half of that.
 fn sharded(wobble_percent: Int) -> List<Entry> {
@@ -12,9 +14,17 @@ fn sharded(wobble_percent: Int) -> List<Entry> {
 
 test "no_gain goes down a plateau by one wobble at a time" {
   history = sharded(wobble_percent: 10).map(entry => entry.advice)
-  moves = history.chunks_by(advice => advice.center).map(stay => (stay[0].center, stay[0].reason))
-  expect moves[1..5] == [(90, :no_gain), (81, :no_gain), (73, :no_gain), (66, :no_gain)]
+  stays = history.chunks_by(advice => advice.center).map(stay => (stay[0].center, stay[0].reason))
+  expect stays[1..5] == [(90, :no_gain), (81, :no_gain), (73, :no_gain), (66, :no_gain)]
   expect history.all(advice => advice.center >= 64)
+}
+
+test "with the widest wave, no_gain goes halfway down each time" {
+  var climber = starting_at(100, wobble_percent: 100)
+  history = run(edit climber, 3072, (_, _) => 10_000.0)
+  falls = moves(100, history)
+  expect falls == [(1536, 50), (2048, 25), (2560, 13), (3072, 7)]
+  expect falls.all(((report, _)) => history[report - 1].reason == :no_gain)
 }
 
 test "a sharded pool keeps the throughput of its best plateau" {

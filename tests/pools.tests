@@ -61,8 +61,9 @@ pub fn shed_to_8() -> Climber {
 // For how many intervals a pool goes on running its old count, when it's told to change.
 pub data Delays { to_add: Int = 0, to_drop: Int = 0 }
 
-// What an interval completed, which is reported rounded down, and how long it lasted.
-pub data Outcome { completed: F64, seconds: F64 = 1.0 }
+// What an interval completed, which is reported rounded down, how long it lasted, and how many of
+// its workers the report leaves out.
+pub data Outcome { completed: F64, seconds: F64 = 1.0, missing_workers: Int = 0 }
 pub data Entry { interval: Interval, advice: Advice }
 
 // Runs a pool that follows its advice, after any delay, and always has work waiting. `outcome` is
@@ -85,11 +86,11 @@ pub fn run_timed(
       waited = 0
     }
 
-    Outcome { completed, seconds } = outcome(at, workers, earlier)
+    Outcome { completed, seconds, missing_workers } = outcome(at, workers, earlier)
     interval = Interval {
       completed: completed.to_int_clamped(0, 1 << 56),
       backlog: 100,
-      workers,
+      workers: workers - missing_workers,
       length: (seconds * 1e6).round().to_int_clamped(1, 1 << 56) * 1us,
     }
 
@@ -151,6 +152,17 @@ pub fn idle_for(edit climber: Climber, intervals: Size) -> List<Advice> {
 pub fn counts(history: [Advice]) -> List<Int> { history.map(advice => advice.workers) }
 pub fn distinct_counts(history: [Advice]) -> List<Int> { Set.of(counts(history)).keys().sorted() }
 pub fn reasons(history: [Advice]) -> List<Reason> { history.map(advice => advice.reason) }
+
+// Each report that moved the center from `start` onward, numbered from 1, and where it went.
+pub fn moves(start: Int, history: [Advice]) -> List<(Int, Int)> {
+  var found = List<(Int, Int)>(), center = start
+  for at, advice in history {
+    if advice.center != center { found.push((at + 1, advice.center)) }
+    center = advice.center
+  }
+
+  found
+}
 
 // The last advice's center and reason.
 pub fn ending(history: [Advice]) -> (Int, Reason) {
