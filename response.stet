@@ -53,12 +53,33 @@ data Beat { side: Side = :low, workers: Int = 0, completed: F64 = 0.0, seconds: 
 fn Beat.throughput(self) -> F64 { @completed / @seconds }
 
 data Cycle {
-  // The middle two are on one side of the wave, and the last is on the same side as the next
-  // cycle's first.
   beats: [Beat; beats_per_cycle] = [Beat {}; beats_per_cycle],
   // Whether a new maximum took the count off the wave, in this cycle or just before it.
   is_interrupted: Bool = false,
 }
+
+// The two beats in a row that the wave spends on one side.
+data Hold { first: Beat, second: Beat }
+
+// A cycle's middle beats are one hold.
+fn Hold.within(cycle: Cycle) -> Hold {
+  [_, first, second, _] = cycle.beats
+  Hold { first, second }
+}
+
+// Its last beat and the next cycle's first are another, on the wave's other side.
+fn Hold.between(earlier: Cycle, later: Cycle) -> Hold {
+  [_, _, _, first] = earlier.beats
+  [second, _, _, _] = later.beats
+  Hold { first, second }
+}
+
+// Whether the second beat ran the same count as the first, and so shows nothing of what a resize
+// costs. It does unless a new maximum or a doubt's trial came between them.
+fn Hold.is_settled(self) -> Bool { @second.workers == @first.workers }
+
+// How much throughput rose from the first beat to the second.
+fn Hold.step(self) -> F64 { @second.throughput() - @first.throughput() }
 
 // What one cycle adds to a measurement.
 data Swing {
@@ -186,18 +207,16 @@ pub fn Record.leans_against(self, finding: Finding) -> Bool {
   }
 }
 
-// Cycles that are made only of settled beats. Those ran the same count as the beat before, so they
-// show nothing of what a resize costs. Each cycle has one of them twice, between its two neighbors
+// Cycles that are made only of settled beats. Each has one of them twice, between its two neighbors
 // from the wave's other side, so a steady drift cancels here as it does in a whole cycle.
 fn settled_cycles(cycles: [Cycle]) -> List<Cycle> {
   var settled = List<Cycle>()
   for at in 1..cycles.size {
-    earlier = cycles[at - 1].beats
-    later = cycles[at].beats
-    if earlier[2].workers == earlier[1].workers
-        and later[0].workers == earlier[3].workers
-        and later[2].workers == later[1].workers {
-      settled.push(Cycle { beats: [earlier[2], later[0], later[0], later[2]] })
+    before = Hold.within(cycles[at - 1])
+    middle = Hold.between(cycles[at - 1], cycles[at])
+    after = Hold.within(cycles[at])
+    if before.is_settled() and middle.is_settled() and after.is_settled() {
+      settled.push(Cycle { beats: [before.second, middle.second, middle.second, after.second] })
     }
   }
 
@@ -248,8 +267,9 @@ fn drift_allowance(cycles: [Cycle]) -> F64 {
   require cycles.size >= 2
 
   // This is the drift in one cycle. It's taken between settled beats, so that no cost can hide it.
-  first = cycles[0].beats[2].throughput()
-  change = (cycles[cycles.size - 1].beats[2].throughput() - first) / F64(cycles.size - 1)
+  oldest = Hold.within(cycles[0]).second
+  latest = Hold.within(cycles[cycles.size - 1]).second
+  change = (latest.throughput() - oldest.throughput()) / F64(cycles.size - 1)
 
   // Then the count may never have been held, so no pace is known.
   if cycles.all(cycle => cycle.is_interrupted) { return change.abs() }
@@ -257,10 +277,9 @@ fn drift_allowance(cycles: [Cycle]) -> F64 {
   sign = if change < 0.0 { -1.0 } else { 1.0 }
   var slowest = F64.infinity(), shortest = F64.infinity(), longest = 0.0
   for at, cycle in cycles {
-    slowest = min(slowest, sign * (cycle.beats[2].throughput() - cycle.beats[1].throughput()))
+    slowest = min(slowest, sign * Hold.within(cycle).step())
     if at > 0 {
-      slowest =
-        min(slowest, sign * (cycle.beats[0].throughput() - cycles[at - 1].beats[3].throughput()))
+      slowest = min(slowest, sign * Hold.between(cycles[at - 1], cycle).step())
     }
 
     for beat in cycle.beats {
