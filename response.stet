@@ -8,13 +8,25 @@ import ./wave { Side, beats_per_cycle }
 // which is Student's t for a chance of 1 in 100,000 that noise alone points upward so clearly.
 //
 // Its settled cycles have to show the same response. They hold only half of its beats, so they get
-// the easier `settled_margin`, for a chance of 1 in 1,000 with one cycle and one neighbor fewer.
+// the easier `settled_margin`, for a chance of 1 in 1,000.
 table Window | cycles: Int | neighbors: Int | margin: F64 | settled_margin: F64 {
   shortest   | 8           | 7              | 10.2        | 5.3
   short      | 16          | 15             | 6.2         | 3.8
   medium     | 32          | 15             | 6.2         | 3.8
   long       | 64          | 31             | 5.1         | 3.4
   longest    | 128         | 31             | 5.1         | 3.4
+}
+
+// A settled cycle is made from two whole ones in a row, so a window has one fewer of them.
+fn Window.settled_cycles(self) -> Int { @cycles - 1 }
+
+// There must be fewer neighbors than cycles, so the settled ones have one fewer of those too.
+fn Window.settled_neighbors(self) -> Int { @neighbors - 1 }
+
+// The longest window whose margins hold for so many settled cycles. If a changing maximum has
+// unsettled some, that's a shorter window than they came from, or none.
+fn Window.for_settled(count: Size) -> Window? {
+  Window.all.last_where(window => window.settled_cycles() <= count)
 }
 
 // The response is measured after each round of this many cycles.
@@ -90,10 +102,29 @@ data Swing {
   tilt: F64 = 0.0,
   // The throughput on both sides together.
   total: F64 = 0.0,
-  // Work is counted in whole units, so the contrast can be off by about one unit even if nothing
+}
+
+// Cycles that are measured together, which are all whole or all settled.
+data Series {
+  swings: List<Swing>,
+  // Their average contrast.
+  response: F64,
+  // Work is counted in whole units, so each contrast can be off by about one unit even if nothing
   // disturbs it. This is the square of that error.
   rounding: F64,
 }
+
+// What one window shows.
+type Measurement {
+  whole: Series,
+  settled: Series,
+  // How strong the response of each has to be to stand out from the noise.
+  whole_threshold: F64,
+  settled_threshold: F64,
+  // How much of a response a drift could explain. Both have to beat this as well.
+  drift: F64,
+}
+  claim not @whole.swings.is_empty()
 
 // The throughput that has been seen since the last finding.
 pub type Record {
@@ -149,47 +180,20 @@ pub fn Record.read(self, depth: F64) -> Reading {
   var best_confidence = 0.0, is_disputed = false
   for window in Window.all {
     if window.cycles > @cycles.size { break }
-    cycles = @cycles.last_items(window.cycles)
-    swings = swings_of(cycles)
-    settled = swings_of(settled_cycles(cycles))
-
-    // A changing maximum can leave only enough of them for a shorter window's margin, or for none.
-    fitting = Window.all.last_where(row => row.cycles - 1 <= settled.size) else continue
-    response = average_contrast(swings)
-    settled_response = average_contrast(settled)
-    is_suspect = response.abs() > suspect_ratio * settled_response.abs()
-    settled_margin = if is_suspect { fitting.margin } else { fitting.settled_margin }
-
-    nearest = nearest_margin * nearest_neighbor(swings)
-    threshold = max(window.margin * noise(swings, window.neighbors), nearest)
-    settled_threshold = max(settled_margin * noise(settled, fitting.neighbors - 1), nearest)
-    drift = drift_allowance(cycles)
-
-    // What a resize costs can look like a response in the whole cycles, and a pause can fall
-    // between the settled beats. So only what both show is believed.
-    var confidence = confidence_in(response, threshold + drift)
-    if response * settled_response < 0.0 {
-      if confidence > 0.5 { is_disputed = true }
-      confidence = 0.0
-    } else {
-      confidence = min(confidence, confidence_in(settled_response, settled_threshold + drift))
-    }
-
+    measurement = Measurement.of(@cycles.last_items(window.cycles), window) else continue
+    confidence = measurement.confidence()
     if confidence > 0.5 {
-      finding: Finding = if response > 0.0 { :more_is_better } else { :fewer_is_better }
-      weaker = min(response.abs(), settled_response.abs())
-      return Reading { finding, confidence, steepness: weaker / full_response(swings, depth) }
+      is_upward = measurement.whole.response > 0.0
+      finding: Finding = if is_upward { :more_is_better } else { :fewer_is_better }
+      return Reading { finding, confidence, steepness: measurement.steepness(depth) }
     }
 
     if confidence > best_confidence { best_confidence = confidence }
+    if measurement.is_disputed() { is_disputed = true }
 
     // Only the longest window may say this. Trying fewer workers costs throughput at the edge of a
-    // plateau, so it should be rare. Throughput that follows the wave late isn't flat either.
-    if window == :longest
-        and response <= 0.0
-        and not leans_upward(settled)
-        and late_response(swings) < threshold
-        and threshold < gentle_steepness * full_response(swings, depth) {
+    // plateau, so it should be rare.
+    if window == :longest and measurement.is_flat(depth) {
       return Reading { finding: :flat, confidence: best_confidence, steepness: gentle_steepness }
     }
   }
@@ -199,12 +203,54 @@ pub fn Record.read(self, depth: F64) -> Reading {
 
 // Whether all that's been recorded, however noisy, points the opposite way to an earlier finding.
 pub fn Record.leans_against(self, finding: Finding) -> Bool {
-  contrast = average_contrast(swings_of(@cycles))
+  contrast = Series.of(@cycles).response
   match finding {
     :more_is_better => contrast < 0.0
     :fewer_is_better => contrast > 0.0
     :flat | :unclear => false
   }
+}
+
+// It's none if too few of the cycles are settled for any margin.
+fn Measurement.of(cycles: [Cycle], window: Window) -> Measurement? {
+  require cycles.size >= 2
+
+  whole = Series.of(cycles)
+  settled = Series.of(settled_cycles(cycles))
+  settled_window = try Window.for_settled(settled.swings.size)
+  is_suspect = whole.response.abs() > suspect_ratio * settled.response.abs()
+  settled_margin = if is_suspect { settled_window.margin } else { settled_window.settled_margin }
+  settled_noise = settled.noise(settled_window.settled_neighbors())
+  nearest = nearest_margin * whole.nearest_neighbor()
+  whole_threshold = max(window.margin * whole.noise(window.neighbors), nearest)
+  settled_threshold = max(settled_margin * settled_noise, nearest)
+  Measurement { whole, settled, whole_threshold, settled_threshold, drift: drift_allowance(cycles) }
+}
+
+// What a resize costs can look like a response in the whole cycles, and a pause can fall between
+// the settled beats. So only what both show is believed.
+fn Measurement.confidence(self) -> F64 {
+  if @points_both_ways() { return 0.0 }
+  min(@whole_confidence(), confidence_in(@settled.response, @settled_threshold + @drift))
+}
+
+fn Measurement.whole_confidence(self) -> F64 {
+  confidence_in(@whole.response, @whole_threshold + @drift)
+}
+
+fn Measurement.points_both_ways(self) -> Bool { @whole.response * @settled.response < 0.0 }
+fn Measurement.is_disputed(self) -> Bool { @points_both_ways() and @whole_confidence() > 0.5 }
+
+fn Measurement.steepness(self, depth: F64) -> F64 {
+  min(@whole.response.abs(), @settled.response.abs()) / @whole.full_response(depth)
+}
+
+// Throughput that follows the wave late isn't flat, and nor is any whose noise could hide a slope.
+fn Measurement.is_flat(self, depth: F64) -> Bool {
+  @whole.response <= 0.0
+    and not @settled.leans_upward()
+    and @whole.late_response() < @whole_threshold
+    and @whole_threshold < gentle_steepness * @whole.full_response(depth)
 }
 
 // Cycles that are made only of settled beats. Each has one of them twice, between its two neighbors
@@ -221,41 +267,6 @@ fn settled_cycles(cycles: [Cycle]) -> List<Cycle> {
   }
 
   settled
-}
-
-// Each beat weighs as much as it lasted, so the average swing compares the two sides by their total
-// work over their total time. A plain average of throughputs would overlook most of a long pause.
-fn swings_of(cycles: [Cycle]) -> List<Swing> {
-  seconds = cycles.sum(cycle => cycle.beats.sum(beat => beat.seconds))
-  overall = cycles.sum(cycle => cycle.beats.sum(beat => beat.completed)) / seconds
-  usual_seconds = seconds / F64(cycles.size * beats_per_cycle)
-  cycles.map(cycle => {
-    var swing = Swing { rounding: 1.0 / usual_seconds.powi(2) }
-    for at, beat in cycle.beats {
-      // This scales the beat's distance from the overall throughput. Equal lengths add exactly 0.
-      extra = (beat.throughput() - overall) * (beat.seconds / usual_seconds - 1.0)
-      throughput = beat.throughput() + extra
-      swing.contrast += if beat.side is :high { throughput } else { -throughput }
-      swing.tilt += if at < beats_per_cycle / 2 { throughput } else { -throughput }
-      swing.total += throughput
-    }
-
-    swing
-  })
-}
-
-fn average_contrast(swings: [Swing]) -> F64 { strength(swings, 0, swing => swing.contrast) }
-
-// Whether the high side did better than rounding and a change in the workload can explain. Such a
-// change tilts a settled cycle by at least as much as it adds to the contrast.
-fn leans_upward(settled: [Swing]) -> Bool {
-  tilt = strength(settled, 0, swing => swing.tilt)
-  average_contrast(settled) > tilt.abs() + rounding_error(settled)
-}
-
-// What the response would be if throughput were in proportion to the worker count.
-fn full_response(swings: [Swing], depth: F64) -> F64 {
-  depth * swings.sum(swing => swing.total) / F64(swings.size)
 }
 
 // The most contrast that a steady drift could have given the average cycle.
@@ -298,13 +309,69 @@ fn drift_allowance(cycles: [Cycle]) -> F64 {
   change.abs() - even_part
 }
 
+// Each beat weighs as much as it lasted, so the average swing compares the two sides by their total
+// work over their total time. A plain average of throughputs would overlook most of a long pause.
+fn Series.of(cycles: [Cycle]) -> Series {
+  seconds = cycles.sum(cycle => cycle.beats.sum(beat => beat.seconds))
+  overall = cycles.sum(cycle => cycle.beats.sum(beat => beat.completed)) / seconds
+  usual_seconds = seconds / F64(cycles.size * beats_per_cycle)
+  swings = cycles.map(cycle => {
+    var swing = Swing {}
+    for at, beat in cycle.beats {
+      // This scales the beat's distance from the overall throughput. Equal lengths add exactly 0.
+      extra = (beat.throughput() - overall) * (beat.seconds / usual_seconds - 1.0)
+      throughput = beat.throughput() + extra
+      swing.contrast += if beat.side is :high { throughput } else { -throughput }
+      swing.tilt += if at < beats_per_cycle / 2 { throughput } else { -throughput }
+      swing.total += throughput
+    }
+
+    swing
+  })
+
+  response = strength(swings, 0, swing => swing.contrast)
+  Series { swings, response, rounding: 1.0 / usual_seconds.powi(2) }
+}
+
+// Whether the high side did better than rounding and a change in the workload can explain. Such a
+// change tilts a settled cycle by at least as much as it adds to the contrast.
+fn Series.leans_upward(self) -> Bool {
+  @response > strength(@swings, 0, swing => swing.tilt).abs() + @rounding_error()
+}
+
+// What the response would be if throughput were in proportion to the worker count.
+fn Series.full_response(self, depth: F64) -> F64 {
+  depth * @swings.sum(swing => swing.total) / F64(@swings.size)
+}
+
 // How much of the tilt can't be put down to a change in the workload. A drift or a step tilts the
 // cycles too, though in all by at most half of what it does to a cycle's total.
-fn late_response(swings: [Swing]) -> F64 {
-  require not swings.is_empty()
+fn Series.late_response(self) -> F64 {
+  require not @swings.is_empty()
 
-  change = (swings[swings.size - 1].total - swings[0].total).abs()
-  strength(swings, 0, swing => swing.tilt).abs() - change / 2.0 / F64(swings.size)
+  change = (@swings[@swings.size - 1].total - @swings[0].total).abs()
+  strength(@swings, 0, swing => swing.tilt).abs() - change / 2.0 / F64(@swings.size)
+}
+
+// The strength that the wave's own rhythm would have by chance. Nothing drives its neighbors, so
+// whatever they hold is noise.
+fn Series.noise(self, neighbors: Int) -> F64 {
+  var power = 0.0
+
+  // A cosine picks up half as much of the noise's power as a constant does.
+  for slips in 1..=neighbors {
+    power += 2.0 * strength(@swings, slips, swing => swing.contrast).powi(2)
+  }
+
+  // Without this floor, a slow pool's rounding could pass for a response with no noise at all.
+  max((power / F64(neighbors)).sqrt(), @rounding_error())
+}
+
+// About how far rounding alone can put the average contrast off.
+fn Series.rounding_error(self) -> F64 { @swings.sum(_ => @rounding).sqrt() / F64(@swings.size) }
+
+fn Series.nearest_neighbor(self) -> F64 {
+  strength(@swings, 1, swing => swing.contrast).hypot(strength(@swings, 1, swing => swing.tilt))
 }
 
 // How strongly throughput follows a rhythm that gains or loses `slips` half cycles on the wave
@@ -322,29 +389,6 @@ fn strength(swings: [Swing], slips: Int, part: fn(Swing) -> F64) -> F64 {
   }
 
   sum / size
-}
-
-// The strength that the wave's own rhythm would have by chance. Nothing drives its neighbors, so
-// whatever they hold is noise.
-fn noise(swings: [Swing], neighbors: Int) -> F64 {
-  var power = 0.0
-
-  // A cosine picks up half as much of the noise's power as a constant does.
-  for slips in 1..=neighbors {
-    power += 2.0 * strength(swings, slips, swing => swing.contrast).powi(2)
-  }
-
-  // Without this floor, a slow pool's rounding could pass for a response with no noise at all.
-  max((power / F64(neighbors)).sqrt(), rounding_error(swings))
-}
-
-// About how far rounding alone can put the average contrast off.
-fn rounding_error(swings: [Swing]) -> F64 {
-  swings.sum(swing => swing.rounding).sqrt() / F64(swings.size)
-}
-
-fn nearest_neighbor(swings: [Swing]) -> F64 {
-  strength(swings, 1, swing => swing.contrast).hypot(strength(swings, 1, swing => swing.tilt))
 }
 
 fn confidence_in(response: F64, threshold: F64) -> F64 {

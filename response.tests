@@ -242,12 +242,13 @@ test "each window's margin gives noise just under 1 chance in 100,000 of pointin
 
 test "each settled margin gives it just under 1 chance in 1,000" {
   window = each(Window.all)
+  expect window.settled_neighbors() == window.neighbors - 1
   expect 0.75e-3 < chance_above(window.settled_margin, freedom: window.neighbors - 1) <= 1e-3
 }
 
 test "a rhythm's strength is its plain cosine sum" (seed: u32) {
   var rng = random.new(seed)
-  swings = List.filled_by(1 + rng.below(128), _ => Swing { contrast: rng.normal(), rounding: 1.0 })
+  swings = List.filled_by(1 + rng.below(128), _ => Swing { contrast: rng.normal() })
   slips = rng.below(32)
   plain = List.filled_by(swings.size, at => {
     swings[at].contrast * (pi * F64(slips) * (F64(at) + 0.5) / F64(swings.size)).cos()
