@@ -521,8 +521,7 @@ fn Climber.follow(edit self, reading: Reading) -> Reason {
 
   direction: Direction = match reading.finding {
     :unclear => {
-      // Otherwise a background rhythm could slip half a cycle, and then confirm its own finding.
-      if reading.is_disputed or @record.leans_against(@streak.finding) { @streak = Streak.new() }
+      @streak.add_unclear(reading.lean)
       return :lost_in_noise
     }
     :more_is_better => :up

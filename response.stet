@@ -46,6 +46,10 @@ const gentle_steepness = 0.2
 
 pub type Finding = more_is_better | fewer_is_better | flat | unclear
 
+// Which way all that's been recorded points, however noisy it is. It's `disputed` if a window's
+// whole cycles were clear, but its settled ones pointed the opposite way.
+pub type Lean = neither | upward | downward | disputed
+
 pub data Reading {
   finding: Finding,
   // From 0 to 1. It's above one half when the response, less what a drift could explain, beats its
@@ -54,9 +58,8 @@ pub data Reading {
   // By how many percent throughput changes, in either direction, for one percent more workers.
   // If it's flat, this is the most that could have been missed, and if it's unclear, 0.
   steepness: F64,
-  // Whether it's unclear because the settled cycles pointed the opposite way to clear whole ones.
-  // A resize's cost can keep the whole ones from ever leaning against a row of stray findings.
-  is_disputed: Bool = false,
+  // Which way it points if it's unclear. Otherwise the finding says that, and this is `neither`.
+  lean: Lean = :neither,
 }
 
 // One counted interval.
@@ -198,17 +201,8 @@ pub fn Record.read(self, depth: F64) -> Reading {
     }
   }
 
-  Reading { finding: :unclear, confidence: best_confidence, steepness: 0.0, is_disputed }
-}
-
-// Whether all that's been recorded, however noisy, points the opposite way to an earlier finding.
-pub fn Record.leans_against(self, finding: Finding) -> Bool {
-  contrast = Series.of(@cycles).response
-  match finding {
-    :more_is_better => contrast < 0.0
-    :fewer_is_better => contrast > 0.0
-    :flat | :unclear => false
-  }
+  lean: Lean = if is_disputed { :disputed } else { Series.of(@cycles).lean() }
+  Reading { finding: :unclear, confidence: best_confidence, steepness: 0.0, lean }
 }
 
 // It's none if too few of the cycles are settled for any margin.
@@ -248,7 +242,7 @@ fn Measurement.steepness(self, depth: F64) -> F64 {
 // Throughput that follows the wave late isn't flat, and nor is any whose noise could hide a slope.
 fn Measurement.is_flat(self, depth: F64) -> Bool {
   @whole.response <= 0.0
-    and not @settled.leans_upward()
+    and not @settled.shows_a_gain()
     and @whole.late_response() < @whole_threshold
     and @whole_threshold < gentle_steepness * @whole.full_response(depth)
 }
@@ -333,9 +327,13 @@ fn Series.of(cycles: [Cycle]) -> Series {
   Series { swings, response, rounding: 1.0 / usual_seconds.powi(2) }
 }
 
+fn Series.lean(self) -> Lean {
+  if @response > 0.0 { :upward } else if @response < 0.0 { :downward } else { :neither }
+}
+
 // Whether the high side did better than rounding and a change in the workload can explain. Such a
 // change tilts a settled cycle by at least as much as it adds to the contrast.
-fn Series.leans_upward(self) -> Bool {
+fn Series.shows_a_gain(self) -> Bool {
   @response > strength(@swings, 0, swing => swing.tilt).abs() + @rounding_error()
 }
 

@@ -84,7 +84,7 @@ test "only the beats after a resize are no response, and nor are only the others
 
   // The settled beats say more, and the whole cycles fewer.
   reading = readings(1, (beat, _) => [1000.0, 500.0, 1100.0, 1000.0][beat % 4])[0]
-  expect reading.finding == :unclear and reading.confidence == 0.0 and reading.is_disputed
+  expect reading.finding == :unclear and reading.confidence == 0.0 and reading.lean == :disputed
 }
 
 test "a resize's cost doesn't make a slope look steeper" {

@@ -4,7 +4,7 @@
 // over when the wave does. So the wave is turned over after each finding, and only a real response
 // keeps giving the same one.
 
-import ./response { Finding }
+import ./response { Finding, Lean }
 
 // Two aren't enough, since a background rhythm can slip half a cycle just as the wave turns over.
 const findings_needed = 3
@@ -37,4 +37,19 @@ pub fn Streak.add(edit self, finding: Finding) -> Bool {
   length = if finding == @finding { min(@length + 1, findings_needed) } else { 1 }
   self = Streak { finding, length, findings: proof_only(@findings + [finding]) }
   length == findings_needed
+}
+
+// Takes in a measurement that was lost in noise, and starts over if that breaks the row.
+pub fn Streak.add_unclear(edit self, lean: Lean) {
+  if breaks_row(lean, @finding) { self = Streak.new() }
+}
+
+// If a lean the opposite way didn't break a row, a background rhythm could slip half a cycle, and
+// then confirm its own finding. A dispute breaks any row, since a resize's cost can keep the lean
+// from ever going against a row of stray findings.
+table breaks_row(lean: Lean, row: Finding) -> Bool {
+  :disputed | _                => true
+  :downward | :more_is_better  => true
+  :upward   | :fewer_is_better => true
+  _         | _                => false
 }
