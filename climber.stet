@@ -15,7 +15,7 @@ import ./shedder { Shedder }
 import ./streak { Streak }
 import ./stride { Direction, Stride }
 import ./tally { Tally }
-import ./wave { Side, Wave }
+import ./wave { Position, Side, Wave }
 
 must not panic
 
@@ -98,11 +98,9 @@ pub data Advice {
 
 // A rise or a fall, which is judged when the round after it ends.
 internal data Move {
-  direction: Direction,  // A cut can put the center below `from`, even after a rise.
-  from: Int,             // Where the center stood. The maximum may have been cut below this since.
-  low: Int,              // The two sides of the wave that it had there.
-  high: Int,
-  before: Tally,  // The round that led up to it.
+  direction: Direction,  // A cut can put the center below where it stood, even after a rise.
+  from: Position,        // The maximum may have been cut below these counts since.
+  before: Tally,         // The round that led up to it.
 }
 
 pub type Climber {
@@ -125,17 +123,16 @@ pub type Climber {
   claim 0.0 <= @confidence <= 1.0
   claim @round.intervals == @record.beats_in_round
   claim if @move is some(move) {
-    @min_workers <= move.low <= move.from <= move.high
+    @min_workers <= move.from.low <= move.from.center <= move.from.high
       and if move.direction is :up {
-        @center - move.from <= max(1, move.from / 2)
+        @center - move.from.center <= max(1, move.from.center / 2)
       } else {
-        @center < move.from
+        @center < move.from.center
       }
   }
   claim if @doubt is some(doubt) {
-    @center < doubt.from
-      and @min_workers <= doubt.low
-      and doubt.from <= doubt.high
+    @min_workers <= doubt.from.low <= doubt.from.center <= doubt.from.high
+      and @center < doubt.from.center
       and @move is none
       and @streak.findings.is_empty()
   }
@@ -188,10 +185,18 @@ internal fn Climber.full_count(self) -> Int {
   // first. In a doubt, the high side reaches at least the old center, or is a count from before the
   // fall, unless the maximum comes first.
   spec wobble = max(1, @center * @wobble_percent / 100)
+  spec high = if @doubt is some(doubt) {
+    match doubt.candidate() {
+      :old_center => max(@center + wobble, doubt.from.center)
+      :old_low => doubt.from.low
+      :old_high => doubt.from.high
+    }
+  } else {
+    @center + wobble
+  }
 
   claim if @wave.side() is :high {
-    result
-      == min(@doubt?.old_side() else max(@center + wobble, @doubt?.from else @center), @max_workers)
+    result == min(high, @max_workers)
   } else {
     result == max(max(@center - wobble, (@center + 1) / 2), @min_workers)
   }
@@ -320,7 +325,7 @@ pub fn Climber.report(edit self, interval: Interval) -> Advice {
 
   // Taking a rise back goes to where the center stood, unless a cut has already gone that far.
   claim if result.reason is :rise_undone {
-    old @move is some(rise) and @center == min(rise.from, old @center)
+    old @move is some(rise) and @center == min(rise.from.center, old @center)
   } else {
     (@center < old @center) == (result.reason is :fewer_is_better | :no_gain)
   }
@@ -372,22 +377,20 @@ pub fn Climber.report(edit self, interval: Interval) -> Advice {
       and old @move is some(fall)
       and @doubt is some(doubt)
       and doubt.from == fall.from
-      and doubt.high == fall.high
-      and doubt.low == (if fall.low > @workers_on(:low) { fall.low } else { fall.high })
-      and doubt.old_side() is none
+      and doubt.tries_old_low() == (fall.from.low > @workers_on(:low))
+      and doubt.candidate() is :old_center
   } else if is_finding or result.reason is :fall_undone {
     @doubt is none
   } else {
-    @doubt?.from == (old @doubt)?.from
-      and @doubt?.low == (old @doubt)?.low
-      and @doubt?.high == (old @doubt)?.high
+    @doubt?.from == (old @doubt)?.from and @doubt?.tries_old_low() == (old @doubt)?.tries_old_low()
   }
 
-  // A move remembers the two counts that the wave ran before it.
+  // A move remembers where the center stood, and the two counts that the wave ran there.
   claim if result.reason is :more_is_better | :fewer_is_better | :no_gain {
     @move is some(move)
-      and move.low == (old self).workers_on(:low)
-      and move.high == (old self).workers_on(:high)
+      and move.from.center == old @center
+      and move.from.low == (old self).workers_on(:low)
+      and move.from.high == (old self).workers_on(:high)
   }
 
   claim if was_in_doubt and is_finding {
@@ -401,7 +404,7 @@ pub fn Climber.report(edit self, interval: Interval) -> Advice {
   // One move, even one that takes a rise back, is at most half of the center, or one worker.
   // Taking a fall back goes to where the center stood, however far that is, or else to the maximum.
   claim if result.reason is :fall_undone {
-    old @doubt is some(doubt) and @center == min(doubt.from, @max_workers)
+    old @doubt is some(doubt) and @center == min(doubt.from.center, @max_workers)
   } else {
     (@center - old @center).abs() <= max(1, old @center / 2)
   }
@@ -454,24 +457,21 @@ pub fn Climber.report(edit self, interval: Interval) -> Advice {
   if @move.take() is some(move) and round.is_under_half_of(move.before) {
     if move.direction == :up {
       // If the center was cut below where it stood, going back there would be a rise.
-      @go_back(:down, min(move.from, @center))
+      @go_back(:down, min(move.from.center, @center))
       return @advice(:rise_undone)
     }
 
     // Going back would be a rise, so the old count first has to show that it's better.
     @forget()
-
-    // After a short fall the old low side may still be on the wave, and then it needs no trial.
-    low = if move.low > @workers_on(:low) { move.low } else { move.high }
-    @doubt = Doubt.new(move.from, low, move.high)
+    @doubt = Doubt.new(move.from, @workers_on(:low))
     return @advice(:fall_in_doubt)
   }
 
-  (from, low, high) = (@center, @workers_on(:low), @workers_on(:high))
+  from = @position()
   reason = @follow(reading)
-  if @center != from and reason != :fall_undone {
-    direction: Direction = if @center > from { :up } else { :down }
-    @move = Move { direction, from, low, high, before: round }
+  if @center != from.center and reason != :fall_undone {
+    direction: Direction = if @center > from.center { :up } else { :down }
+    @move = Move { direction, from, before: round }
   }
 
   @advice(reason)
@@ -533,7 +533,7 @@ fn Climber.follow(edit self, reading: Reading) -> Reason {
 
   // Any finding ends a doubt, even if a cut has left no room to go back.
   if @doubt.take() is some(doubt) and direction == :up and @center < @max_workers {
-    @go_back(:up, min(doubt.from, @max_workers))
+    @go_back(:up, min(doubt.from.center, @max_workers))
     return :fall_undone
   }
 
@@ -567,11 +567,15 @@ fn Climber.workers_on(self, side: Side) -> Int {
     :high => {
       usual = @toward(:up, @wobble())
       doubt = @doubt else return usual
-      min(doubt.old_side() else max(usual, doubt.from), @max_workers)
+      min(doubt.high_side(usual), @max_workers)
     }
     // A side with almost no workers would lose to the other, however far past the peak that was.
     :low => @toward(:down, min(@wobble(), max(1, @center / 2)))
   }
+}
+
+fn Climber.position(self) -> Position {
+  Position { center: @center, low: @workers_on(:low), high: @workers_on(:high) }
 }
 
 fn Climber.depth(self) -> F64 {

@@ -162,7 +162,7 @@ pub fn judges_costly_moves(
   prove if has_moved {
     climber.round.intervals == 0
       and climber.move is some(move)
-      and move.from == from
+      and move.from.center == from
       and (move.direction is :up) == (reason is :more_is_better)
       and move.before.work == work(before)
       and move.before.micros == micros(before)
@@ -184,7 +184,9 @@ pub fn judges_costly_moves(
     } else if reason is :more_is_better {
       last.reason is :rise_undone and last.center == from
     } else {
-      last.reason is :fall_in_doubt and last.center == to and climber.doubt?.from == some(from)
+      last.reason is :fall_in_doubt
+        and last.center == to
+        and climber.doubt?.from.center == some(from)
     }
   )
 }
@@ -218,7 +220,7 @@ pub fn judges_across_changes(edit climber: Climber, first: Interval, later: [Ste
           } else {
             advice.reason is :fall_in_doubt
               and advice.center == center
-              and climber.doubt?.from == some(from)
+              and climber.doubt?.from.center == some(from)
           }
         }
 
@@ -232,7 +234,8 @@ pub fn judges_across_changes(edit climber: Climber, first: Interval, later: [Ste
 }
 
 // However long a doubt lasts, in every four counted intervals the wave reaches the old center, or
-// runs the very count of its old low side. Each goes only as far as the maximum.
+// runs the very count of its old low side, if the fall left that behind. Each goes only as far as
+// the maximum.
 pub fn retries_old_count(edit climber: Climber, intervals: [Interval; 4]) -> Bool {
   require is_at_full_count(climber)
 
@@ -240,8 +243,11 @@ pub fn retries_old_count(edit climber: Climber, intervals: [Interval; 4]) -> Boo
 
   doubt = copy climber.doubt else return true
   for interval in intervals {
-    if climber.workers() >= min(doubt.from, climber.max_workers) { return true }
-    if climber.workers() == min(doubt.low, climber.max_workers) { return true }
+    if climber.workers() >= min(doubt.from.center, climber.max_workers) { return true }
+    if doubt.tries_old_low() and climber.workers() == min(doubt.from.low, climber.max_workers) {
+      return true
+    }
+
     _ = count(edit climber, interval)
     if climber.doubt is none { return true }
   }
@@ -257,9 +263,10 @@ pub fn goes_all_the_way_back(settings: Settings, intervals: [Interval]) -> Bool 
   // Settings that are refused have no history.
   var climber = Climber.new(settings) catch _ { return true }
   for interval in intervals {
-    invariant (climber.doubt?.from else climber.center) <= climber.max_workers
+    invariant (climber.doubt?.from.center else climber.center) <= climber.max_workers
     invariant if climber.move is some(move) {
-      move.from <= climber.max_workers and (move.direction is :up) == (move.from < climber.center)
+      move.from.center <= climber.max_workers
+        and (move.direction is :up) == (move.from.center < climber.center)
     }
 
     center = climber.center
@@ -268,7 +275,7 @@ pub fn goes_all_the_way_back(settings: Settings, intervals: [Interval]) -> Bool 
       return false
     }
 
-    if climber.doubt is some(doubt) and doubt.from > climber.max_workers { return false }
+    if climber.doubt is some(doubt) and doubt.from.center > climber.max_workers { return false }
   }
 
   true
@@ -355,7 +362,7 @@ fn count(edit climber: Climber, interval: Interval) -> Advice {
         and 2 * (old climber.round.work + interval.completed) * move.before.micros
           < move.before.work * (old climber.round.micros + interval.length.micros()) {
       if move.direction is :up {
-        result.reason is :rise_undone and result.center == min(move.from, old climber.center)
+        result.reason is :rise_undone and result.center == min(move.from.center, old climber.center)
       } else {
         result.reason is :fall_in_doubt
       }

@@ -365,7 +365,7 @@ fn Series.noise(self, neighbors: Int) -> F64 {
   max((power / F64(neighbors)).sqrt(), @rounding_error())
 }
 
-// About how far rounding alone can put the average contrast off.
+// About how far rounding alone can put the response off. The squares of the swings' errors add up.
 fn Series.rounding_error(self) -> F64 { @swings.sum(_ => @rounding).sqrt() / F64(@swings.size) }
 
 fn Series.nearest_neighbor(self) -> F64 {

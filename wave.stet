@@ -6,6 +6,9 @@ pub type Side = low | high
 // the workload favors neither, as long as the beats are evenly spaced.
 pub const beats_per_cycle = 4
 
+// Where the wave stands: its center, and the counts that it runs on its two sides.
+pub data Position { center: Int, low: Int, high: Int }
+
 pub type Wave { beat: Int = 0, pub readonly is_upright: Bool = true }
   where 0 <= beat < beats_per_cycle
 
