@@ -425,56 +425,8 @@ pub fn Climber.report(edit self, interval: Interval) -> Advice {
     result.confidence == old @confidence
   }
 
-  if interval.workers != @workers() { return @advice(:not_applied) }
-
-  // An idle pool's throughput shows how much work came in, and not how much it could do. The wave
-  // waits too, so that it doesn't add workers that have nothing to do.
-  if interval.backlog == 0 {
-    has_shed = @shedder.add_idle(interval.workers, @min_workers)
-    return @advice(if has_shed { :shed } else { :no_backlog })
-  }
-
-  // A count below the full one is on neither side of the wave, so it isn't measured either.
-  is_swamped = interval.backlog > interval.completed
-  if @shedder.add_waiting(@full_count(), is_swamped) { return @advice(:restored) }
-  if @min_workers == @max_workers {
-    @record.interrupt()
-    return @advice(:no_room)
-  }
-
-  seconds = interval.length.float_seconds()
-  is_round_over = @record.add(@wave.side(), interval.workers, F64(interval.completed), seconds)
-  @round.add(interval.completed, interval.length)
-  @wave.advance()
-  if edit @doubt is some(doubt) { doubt.advance(@record) }
-  if not is_round_over { return @advice(:measuring) }
-
-  round = replace(edit @round, Tally.new())
-  reading = @record.read(@depth())
-  @confidence = reading.confidence
-
-  // Past a cliff both sides of the wave are equally bad, so no reading would lead back from there.
-  if @move.take() is some(move) and round.is_under_half_of(move.before) {
-    if move.direction == :up {
-      // If the center was cut below where it stood, going back there would be a rise.
-      @go_back(:down, min(move.from.center, @center))
-      return @advice(:rise_undone)
-    }
-
-    // Going back would be a rise, so the old count first has to show that it's better.
-    @forget()
-    @doubt = Doubt.new(move.from, @workers_on(:low))
-    return @advice(:fall_in_doubt)
-  }
-
-  from = @position()
-  reason = @follow(reading)
-  if @center != from.center and reason != :fall_undone {
-    direction: Direction = if @center > from.center { :up } else { :down }
-    @move = Move { direction, from, before: round }
-  }
-
-  @advice(reason)
+  reason = @leave_out(interval) else @count(interval)
+  Advice { workers: @workers(), center: @center, confidence: @confidence, reason }
 }
 
 // Whether the two are alike in everything but their shedding.
@@ -493,25 +445,76 @@ internal spec fn Climber.has_learned_as(self, other: Climber) -> Bool {
     and identical(@doubt, other.doubt)
 }
 
-// Takes the last move back, or as much of it as a cut has left.
-fn Climber.go_back(edit self, direction: Direction, to: Int) {
-  require @move is none, @doubt is none, @round.intervals == 0, @shedder.lowered is none
-  require @min_workers <= to <= @max_workers
+// Lets the shedder see the interval, and says why it's left out. That's none if it's to be counted.
+fn Climber.leave_out(edit self, interval: Interval) -> Reason? {
+  if interval.workers != @workers() { return :not_applied }
 
-  @stride.turn_back(direction, (to - @center).abs())
-  @center = to
-  @forget()
+  // An idle pool's throughput shows how much work came in, and not how much it could do. The wave
+  // waits too, so that it doesn't add workers that have nothing to do.
+  if interval.backlog == 0 {
+    has_shed = @shedder.add_idle(interval.workers, @min_workers)
+    return if has_shed { :shed } else { :no_backlog }
+  }
+
+  // A count below the full one is on neither side of the wave, so it isn't measured either.
+  is_swamped = interval.backlog > interval.completed
+  if @shedder.add_waiting(@full_count(), is_swamped) { return :restored }
+  if @min_workers == @max_workers {
+    @record.interrupt()
+    return :no_room
+  }
+
+  none
 }
 
-// Forgets what was found and measured, so that the next row of findings starts from nothing.
-fn Climber.forget(edit self) {
-  require @round.intervals == 0
+// Takes the interval as one beat of the wave.
+fn Climber.count(edit self, interval: Interval) -> Reason {
+  require @shedder.lowered is none
 
-  @record = Record.new()
-  @streak = Streak.new()
+  seconds = interval.length.float_seconds()
+  is_round_over = @record.add(@wave.side(), interval.workers, F64(interval.completed), seconds)
+  @round.add(interval.completed, interval.length)
+  @wave.advance()
+  if edit @doubt is some(doubt) { doubt.advance(@record) }
+  if not is_round_over { return :measuring }
+
+  round = replace(edit @round, Tally.new())
+  @end_round(round)
 }
 
-fn Climber.follow(edit self, reading: Reading) -> Reason {
+// Measures the response, and follows it unless the last move was costly.
+fn Climber.end_round(edit self, round: Tally) -> Reason {
+  require @round.intervals == 0, @shedder.lowered is none
+
+  reading = @record.read(@depth())
+  @confidence = reading.confidence
+  @judge_move(round) else @follow(reading, round)
+}
+
+// Deals with the move that came just before this round, if there was one and it was costly. Past a
+// cliff both sides of the wave are equally bad, so no reading would lead back from there.
+fn Climber.judge_move(edit self, round: Tally) -> Reason? {
+  require @round.intervals == 0, @shedder.lowered is none
+
+  move = try @move.take()
+  if not round.is_under_half_of(move.before) { return none }
+  match move.direction {
+    :up => {
+      // If the center was cut below where it stood, going back there would be a rise.
+      @go_back(:down, min(move.from.center, @center))
+      :rise_undone
+    }
+    :down => {
+      // Going back would be a rise, so an old count first has to show that it's better.
+      @forget()
+      @doubt = Doubt.new(move.from, @workers_on(:low))
+      :fall_in_doubt
+    }
+  }
+}
+
+// Acts on the reading that ended this round.
+fn Climber.follow(edit self, reading: Reading, round: Tally) -> Reason {
   require @move is none, @round.intervals == 0, @shedder.lowered is none
 
   claim (result is :fall_undone)
@@ -544,19 +547,33 @@ fn Climber.follow(edit self, reading: Reading) -> Reason {
   if direction == :up and @center == @max_workers { return :at_maximum }
   if direction == :down and @center == @min_workers { return :at_minimum }
 
+  from = @position()
   distance = @stride.next(direction, @center, @wobble(), reading.steepness)
-  if reading.finding == :flat {
-    // The plateau is only known to reach the wave's low side.
-    @center = max(@toward(:down, distance), @workers_on(:low))
-    return :no_gain
-  }
+  to = @toward(direction, distance)
 
-  @center = @toward(direction, distance)
+  // A plateau is only known to reach the wave's low side.
+  @center = if reading.finding == :flat { max(to, from.low) } else { to }
+  @move = Move { direction, from, before: round }
+  if reading.finding == :flat { return :no_gain }
   if direction == :up { :more_is_better } else { :fewer_is_better }
 }
 
-fn Climber.advice(self, reason: Reason) -> Advice {
-  Advice { workers: @workers(), center: @center, confidence: @confidence, reason }
+// Takes the last move back, or as much of it as a cut has left.
+fn Climber.go_back(edit self, direction: Direction, to: Int) {
+  require @move is none, @doubt is none, @round.intervals == 0, @shedder.lowered is none
+  require @min_workers <= to <= @max_workers
+
+  @stride.turn_back(direction, (to - @center).abs())
+  @center = to
+  @forget()
+}
+
+// Forgets what was found and measured, so that the next row of findings starts from nothing.
+fn Climber.forget(edit self) {
+  require @round.intervals == 0
+
+  @record = Record.new()
+  @streak = Streak.new()
 }
 
 // How far the wave goes to each side of the center, where nothing cuts it short.
