@@ -261,6 +261,8 @@ pub fn Climber.report(edit self, interval: Interval) -> Advice {
   claim @min_workers <= result.workers <= @max_workers
   claim result.workers == @workers() and result.center == @center
 
+  // --- Which intervals are counted ---
+
   spec advised = (old self).workers()
   spec full = (old self).full_count()
   spec is_applied = interval.workers == advised
@@ -284,6 +286,8 @@ pub fn Climber.report(edit self, interval: Interval) -> Advice {
   claim (result.reason is :not_applied) == not is_applied
   claim (result.reason is :no_backlog | :shed) == is_idle
   claim (result.reason is :restored) == (is_waiting and advised < full)
+
+  // --- Shedding ---
 
   // The last of a row of idle intervals sheds a tenth, if there's room. Any other repeats the
   // advice.
@@ -319,16 +323,20 @@ pub fn Climber.report(edit self, interval: Interval) -> Advice {
     @shedder.restored_row == if is_waiting and result.workers < @full_count() { place } else { 0 }
   }
 
-  // The center rises only on a clear response, and the reason says which way it went.
-  claim if @center > old @center { result.confidence > 0.5 }
-  claim (@center > old @center) == (result.reason is :more_is_better | :fall_undone)
+  // --- The confidence ---
 
-  // Taking a rise back goes to where the center stood, unless a cut has already gone that far.
-  claim if result.reason is :rise_undone {
-    old @move is some(rise) and @center == min(rise.from.center, old @center)
-  } else {
-    (@center < old @center) == (result.reason is :fewer_is_better | :no_gain)
+  // The confidence is a score from 0 to 1, and never NaN. The reason agrees with it.
+  claim 0.0 <= result.confidence <= 1.0 and result.confidence == @confidence
+  claim if result.reason is :more_is_better | :fewer_is_better | :at_maximum | :fall_undone {
+    result.confidence > 0.5
   }
+
+  claim if result.reason is :lost_in_noise | :no_gain { result.confidence <= 0.5 }
+  claim if result.reason is :measuring | :no_backlog | :not_applied | :no_room | :shed | :restored {
+    result.confidence == old @confidence
+  }
+
+  // --- Findings ---
 
   // A finding comes only at the end of a round. It's added to the earlier ones, and the next is
   // measured afresh, with the wave turned over.
@@ -354,6 +362,24 @@ pub fn Climber.report(edit self, interval: Interval) -> Advice {
 
   claim if forgets { @streak.findings.is_empty() and @record.is_empty() }
 
+  // A clear measurement is always a finding, unless the findings are forgotten there and then.
+  claim if old @round.intervals == 31 and @round.intervals == 0 and result.confidence > 0.5 {
+    is_finding or forgets
+  }
+
+  // --- Moves ---
+
+  // The center rises only on a clear response, and the reason says which way it went.
+  claim if @center > old @center { result.confidence > 0.5 }
+  claim (@center > old @center) == (result.reason is :more_is_better | :fall_undone)
+
+  // Taking a rise back goes to where the center stood, unless a cut has already gone that far.
+  claim if result.reason is :rise_undone {
+    old @move is some(rise) and @center == min(rise.from.center, old @center)
+  } else {
+    (@center < old @center) == (result.reason is :fewer_is_better | :no_gain)
+  }
+
   // The center follows a finding just when it's the third like one in a row, and there's room.
   spec can_rise = is_finding and old @center < old @max_workers
   spec can_fall = is_finding and old @center > old @min_workers
@@ -363,13 +389,31 @@ pub fn Climber.report(edit self, interval: Interval) -> Advice {
     == (can_fall and @streak.in_a_row(:fewer_is_better) == 3)
   claim (result.reason is :no_gain) == (can_fall and @streak.in_a_row(:flat) == 3)
 
-  // A clear measurement is always a finding, unless the findings are forgotten there and then.
-  claim if old @round.intervals == 31 and @round.intervals == 0 and result.confidence > 0.5 {
-    is_finding or forgets
+  // One move, even one that takes a rise back, is at most half of the center, or one worker.
+  // Taking a fall back goes to where the center stood, however far that is, or else to the maximum.
+  claim if result.reason is :fall_undone {
+    old @doubt is some(doubt) and @center == min(doubt.from.center, @max_workers)
+  } else {
+    (@center - old @center).abs() <= max(1, old @center / 2)
   }
 
-  // A doubt begins with `fall_in_doubt`, and lasts until the next finding. If that one isn't
-  // for more workers, or a cut has left no room for more, it's the first of a new row.
+  // Nothing is known of the counts below the wave, so `no_gain` stops at its low side.
+  spec wobble = max(1, old @center * old @wobble_percent / 100)
+
+  claim if result.reason is :no_gain { @center >= max(old @center - wobble, (old @center + 1) / 2) }
+
+  // A move remembers where the center stood, and the two counts that the wave ran there.
+  claim if result.reason is :more_is_better | :fewer_is_better | :no_gain {
+    @move is some(move)
+      and move.from.center == old @center
+      and move.from.low == (old self).workers_on(:low)
+      and move.from.high == (old self).workers_on(:high)
+  }
+
+  // --- Doubts ---
+
+  // A doubt begins with `fall_in_doubt`, and lasts until the next finding. It tries the old low
+  // side only if the fall left that behind.
   spec was_in_doubt = old @doubt is not none
 
   claim if result.reason is :fall_in_doubt {
@@ -385,14 +429,8 @@ pub fn Climber.report(edit self, interval: Interval) -> Advice {
     @doubt?.from == (old @doubt)?.from and @doubt?.tries_old_low() == (old @doubt)?.tries_old_low()
   }
 
-  // A move remembers where the center stood, and the two counts that the wave ran there.
-  claim if result.reason is :more_is_better | :fewer_is_better | :no_gain {
-    @move is some(move)
-      and move.from.center == old @center
-      and move.from.low == (old self).workers_on(:low)
-      and move.from.high == (old self).workers_on(:high)
-  }
-
+  // If that finding isn't for more workers, or a cut has left no room for more, it's the first of a
+  // new row. Otherwise it's `fall_undone`, and the wave turns over as it does after any other.
   claim if was_in_doubt and is_finding {
     result.reason is :confirming
       and @streak.findings.size == 1
@@ -400,30 +438,6 @@ pub fn Climber.report(edit self, interval: Interval) -> Advice {
   }
 
   claim if result.reason is :fall_undone { @wave.is_upright != old @wave.is_upright }
-
-  // One move, even one that takes a rise back, is at most half of the center, or one worker.
-  // Taking a fall back goes to where the center stood, however far that is, or else to the maximum.
-  claim if result.reason is :fall_undone {
-    old @doubt is some(doubt) and @center == min(doubt.from.center, @max_workers)
-  } else {
-    (@center - old @center).abs() <= max(1, old @center / 2)
-  }
-
-  // Nothing is known of the counts below the wave, so `no_gain` stops at its low side.
-  spec wobble = max(1, old @center * old @wobble_percent / 100)
-
-  claim if result.reason is :no_gain { @center >= max(old @center - wobble, (old @center + 1) / 2) }
-
-  // The confidence is a score from 0 to 1, and never NaN. The reason agrees with it.
-  claim 0.0 <= result.confidence <= 1.0 and result.confidence == @confidence
-  claim if result.reason is :more_is_better | :fewer_is_better | :at_maximum | :fall_undone {
-    result.confidence > 0.5
-  }
-
-  claim if result.reason is :lost_in_noise | :no_gain { result.confidence <= 0.5 }
-  claim if result.reason is :measuring | :no_backlog | :not_applied | :no_room | :shed | :restored {
-    result.confidence == old @confidence
-  }
 
   reason = @leave_out(interval) else @count(interval)
   Advice { workers: @workers(), center: @center, confidence: @confidence, reason }
