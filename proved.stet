@@ -3,20 +3,8 @@ import ./climber { Advice, Climber, Interval, Settings }
 import ./response { Finding }
 import ./tally { Tally }
 
-// What a user can do next. A change gives a new maximum, which may be refused.
-pub type Step = report(Interval) | change(Int)
-
-// Whatever is reported, no advice ever leaves the bounds that the user gave.
-pub fn advise_all(edit climber: Climber, intervals: [Interval]) -> List<Advice> {
-  claim result.size == intervals.size
-  claim every advice in result {
-    old climber.min_workers <= advice.workers <= old climber.max_workers
-  }
-
-  var history = List<Advice>()
-  for interval in intervals { history.push(climber.report(interval)) }
-  history
-}
+// What a user can do next. A new maximum may be refused.
+pub type Step = report(Interval) | set_max_workers(Int)
 
 // However the maximum changes, the count never passes the latest one that was accepted.
 pub fn keeps_to_latest_maximum(edit climber: Climber, steps: [Step]) -> Bool {
@@ -28,8 +16,8 @@ pub fn keeps_to_latest_maximum(edit climber: Climber, steps: [Step]) -> Bool {
     invariant climber.min_workers == least and climber.max_workers == most
 
     match step {
-      :change(max_workers) => {
-        change(edit climber, max_workers)
+      :set_max_workers(max_workers) => {
+        try_set_max_workers(edit climber, max_workers)
         if max_workers >= least { most = max_workers }
       }
       :report(interval) => if not (least <= climber.report(interval).workers <= most) {
@@ -68,9 +56,9 @@ pub fn learns_the_same(settings: Settings, steps: [Step]) -> Bool {
     invariant climber.has_learned_as(plain) and plain.shedder.shed_after is none
 
     match step {
-      :change(max_workers) => {
-        change(edit climber, max_workers)
-        change(edit plain, max_workers)
+      :set_max_workers(max_workers) => {
+        try_set_max_workers(edit climber, max_workers)
+        try_set_max_workers(edit plain, max_workers)
         prove climber.has_learned_as(plain)
       }
       :report(interval) => {
@@ -102,8 +90,8 @@ pub fn gives_back_in_three(edit climber: Climber, steps: [Step]) -> Bool {
     invariant is_at_full_count(climber) or climber.shedder.restored_row >= waited
 
     advised = match step {
-      :change(max_workers) => {
-        change(edit climber, max_workers)
+      :set_max_workers(max_workers) => {
+        try_set_max_workers(edit climber, max_workers)
         climber.workers()
       }
       :report(interval) => {
@@ -128,7 +116,7 @@ pub fn is_ever_confident(edit climber: Climber, steps: [Step]) -> Bool {
   var was_confident = false
   for step in steps {
     match step {
-      :change(max_workers) => change(edit climber, max_workers)
+      :set_max_workers(max_workers) => try_set_max_workers(edit climber, max_workers)
       :report(interval) => if climber.report(interval).confidence > 0.5 { was_confident = true }
     }
   }
@@ -150,9 +138,9 @@ pub fn judges_costly_moves(
 
   claim result
 
-  count_all(edit climber, before[..31])
+  report_all_busy(edit climber, before[..31])
   from = climber.center
-  reason = count(edit climber, before[31]).reason
+  reason = report_busy(edit climber, before[31]).reason
   has_moved = reason is :more_is_better | :fewer_is_better | :no_gain
   to = climber.center
   prove before == before[..31] + [before[31]] and after == after[..31] + [after[31]]
@@ -168,7 +156,7 @@ pub fn judges_costly_moves(
       and move.before.micros == micros(before)
   }
 
-  count_all(edit climber, after[..31])
+  report_all_busy(edit climber, after[..31])
 
   // The last interval completes the round that it's compared with.
   prove if has_moved {
@@ -177,7 +165,7 @@ pub fn judges_costly_moves(
       and climber.round.micros + after[31].length.micros() == micros(after)
   }
 
-  last = count(edit climber, after[31])
+  last = report_busy(edit climber, after[31])
   proof_only(
     if not has_moved or 2 * work(after) * micros(before) >= work(before) * micros(after) {
       last.reason is not :rise_undone | :fall_in_doubt
@@ -206,7 +194,7 @@ pub fn judges_across_changes(edit climber: Climber, first: Interval, later: [Ste
     invariant identical(climber.move, some(move)) and identical(climber.round, after)
 
     match step {
-      :change(max_workers) => change(edit climber, max_workers)
+      :set_max_workers(max_workers) => try_set_max_workers(edit climber, max_workers)
       :report(interval) => {
         is_counted = interval.backlog > 0
           and interval.workers == climber.workers() == climber.full_count()
@@ -248,7 +236,7 @@ pub fn retries_old_count(edit climber: Climber, intervals: [Interval; 4]) -> Boo
       return true
     }
 
-    _ = count(edit climber, interval)
+    _ = report_busy(edit climber, interval)
     if climber.doubt is none { return true }
   }
 
@@ -292,9 +280,9 @@ pub fn first_move_waits(settings: Settings, intervals: [Interval]) -> Bool {
   start = climber.center
   for at, interval in intervals {
     invariant climber.center == start and climber.move is none and climber.doubt is none
-    invariant is_waiting(climber, at, to_rise: true, to_fall: true)
+    invariant is_far_from_moving(climber, at, to_rise: true, to_fall: true)
 
-    if count(edit climber, interval).center != start { return false }
+    if report_busy(edit climber, interval).center != start { return false }
   }
 
   true
@@ -315,7 +303,7 @@ pub fn turn_waits(edit climber: Climber, first: Interval, later: [Interval]) -> 
       climber.center == to and climber.move is none and climber.doubt is none
     }
 
-    invariant is_waiting(
+    invariant is_far_from_moving(
       climber,
       at,
       to_rise: to < from or is_undone,
@@ -323,7 +311,7 @@ pub fn turn_waits(edit climber: Climber, first: Interval, later: [Interval]) -> 
     )
 
     center = climber.center
-    advice = count(edit climber, interval)
+    advice = report_busy(edit climber, interval)
     if to < from and advice.center > center and advice.reason is not :fall_undone { return false }
     if to > from and advice.center < center and advice.reason is not :rise_undone { return false }
     if is_undone and advice.center != center { return false }
@@ -333,7 +321,7 @@ pub fn turn_waits(edit climber: Climber, first: Interval, later: [Interval]) -> 
 }
 
 // Whether it's no nearer to these moves than so many intervals could have brought it from nothing.
-spec fn is_waiting(climber: Climber, intervals: Int, to_rise: Bool, to_fall: Bool) -> Bool {
+spec fn is_far_from_moving(climber: Climber, intervals: Int, to_rise: Bool, to_fall: Bool) -> Bool {
   (not to_rise or progress(climber, :more_is_better) <= intervals)
     and (not to_fall
       or max(progress(climber, :fewer_is_better), progress(climber, :flat)) <= intervals)
@@ -350,12 +338,12 @@ spec fn micros(intervals: [Interval]) -> Int { intervals.sum(interval => interva
 fn is_at_full_count(climber: Climber) -> Bool { climber.shedder.lowered is none }
 
 // Asks for a new maximum, and goes on if it's refused.
-fn change(edit climber: Climber, max_workers: Int) {
+fn try_set_max_workers(edit climber: Climber, max_workers: Int) {
   climber.set_max_workers(max_workers) catch _ {}
 }
 
 // Reports an interval that ran as advised, and had work waiting. At the full count, it's counted.
-fn count(edit climber: Climber, interval: Interval) -> Advice {
+fn report_busy(edit climber: Climber, interval: Interval) -> Advice {
   claim if old climber.min_workers < old climber.max_workers and is_at_full_count(old climber) {
     if old climber.round.intervals == 31
         and old climber.move is some(move)
@@ -378,7 +366,7 @@ fn count(edit climber: Climber, interval: Interval) -> Advice {
   })
 }
 
-fn count_all(edit climber: Climber, intervals: [Interval]) {
+fn report_all_busy(edit climber: Climber, intervals: [Interval]) {
   require climber.min_workers < climber.max_workers, intervals.size < 32, is_at_full_count(climber)
 
   claim has_counted(climber, old climber, intervals)
@@ -386,7 +374,7 @@ fn count_all(edit climber: Climber, intervals: [Interval]) {
   for at, interval in intervals {
     invariant has_counted(climber, old climber, intervals[..at])
 
-    _ = count(edit climber, interval)
+    _ = report_busy(edit climber, interval)
   }
 }
 
