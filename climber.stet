@@ -109,7 +109,7 @@ pub type Climber {
   pub readonly center: Int,
   wobble_percent: Int,
   internal readonly shedder: Shedder,
-  wave: Wave = Wave.new(),
+  internal readonly wave: Wave = Wave.new(),
   record: Record = Record.new(),
   stride: Stride = Stride.new(),
   confidence: F64 = 0.0,
@@ -427,6 +427,11 @@ pub fn Climber.report(edit self, interval: Interval) -> Advice {
     @doubt is none
   } else {
     @doubt?.from == (old @doubt)?.from and @doubt?.tries_old_low() == (old @doubt)?.tries_old_low()
+  }
+
+  // Until then the wave goes on, so its high side comes round.
+  claim if result.reason is :measuring | :lost_in_noise and (old @wave).side() is :low {
+    @wave.low_beats_left() == (old @wave).low_beats_left() - 1
   }
 
   // If that finding isn't for more workers, or a cut has left no room for more, it's the first of a

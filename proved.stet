@@ -64,12 +64,10 @@ pub fn learns_the_same(settings: Settings, steps: [Step]) -> Bool {
       :report(interval) => {
         is_counted =
           interval.backlog > 0 and interval.workers == climber.workers() == plain.workers()
-        advice = climber.report(interval)
-        if is_counted and advice != plain.report(interval) { return false }
-        if advice.center != plain.center { return false }
-        prove climber.has_learned_as(plain) by {
-          cases is_counted
-          cases advice.reason
+        if is_counted {
+          if not advise_the_same(edit climber, edit plain, interval) { return false }
+        } else if climber.report(interval).center != plain.center {
+          return false
         }
       }
     }
@@ -78,6 +76,35 @@ pub fn learns_the_same(settings: Settings, steps: [Step]) -> Bool {
   }
 
   true
+}
+
+// One step of that. Both are told of an interval that ran the full count, and had work waiting.
+fn advise_the_same(edit climber: Climber, edit plain: Climber, interval: Interval) -> Bool {
+  proved require climber.has_learned_as(plain) and plain.shedder.shed_after is none
+  proved require is_at_full_count(climber)
+  proved require interval.backlog > 0 and interval.workers == plain.workers()
+
+  claim result and climber.has_learned_as(plain) and plain.shedder.shed_after is none
+
+  advice = climber.report(interval)
+  plain_advice = plain.report(interval)
+
+  // The search is too long unless it takes the reasons in turn.
+  spec agree = advice.reason == plain_advice.reason and climber.has_learned_as(plain)
+
+  prove if advice.reason is :no_room { agree }
+  prove if advice.reason is :measuring { agree }
+  prove if advice.reason is :lost_in_noise { agree }
+  prove if advice.reason is :rise_undone { agree }
+  prove if advice.reason is :fall_in_doubt { agree }
+  prove if advice.reason is :fall_undone { agree }
+  prove if advice.reason is :confirming | :at_maximum | :at_minimum { agree }
+  prove if advice.reason is :more_is_better { agree }
+  prove if advice.reason is :fewer_is_better { agree }
+  prove if advice.reason is :no_gain { agree }
+  prove agree
+  prove climber.workers() == plain.workers()
+  advice == plain_advice and advice.center == plain.center
 }
 
 // Once work has waited for three applied intervals in a row, the advice is the full count, however
@@ -202,6 +229,8 @@ pub fn judges_across_changes(edit climber: Climber, first: Interval, later: [Ste
         if is_counted { after.add(interval.completed, interval.length) }
         center = climber.center
         advice = climber.report(interval)
+        prove (advice.reason is :rise_undone | :fall_in_doubt)
+          == (after.intervals == 32 and after.is_under_half_of(move.before))
         if after.intervals == 32 and after.is_under_half_of(move.before) {
           return if reason is :more_is_better {
             advice.reason is :rise_undone and advice.center == min(from, center)
@@ -230,7 +259,12 @@ pub fn retries_old_count(edit climber: Climber, intervals: [Interval; 4]) -> Boo
   claim result
 
   doubt = copy climber.doubt else return true
-  for interval in intervals {
+  for at, interval in intervals {
+    invariant is_at_full_count(climber) and climber.wave.low_beats_left() <= 2 - at
+    invariant climber.doubt is some(now)
+      and now.from == doubt.from
+      and now.tries_old_low() == doubt.tries_old_low()
+
     if climber.workers() >= min(doubt.from.center, climber.max_workers) { return true }
     if doubt.tries_old_low() and climber.workers() == min(doubt.from.low, climber.max_workers) {
       return true

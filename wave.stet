@@ -18,6 +18,11 @@ pub fn Wave.side(self) -> Side {
   if (@beat is 1 | 2) == @is_upright { :high } else { :low }
 }
 
+// How many more beats are on the low side, counting this one.
+pub spec fn Wave.low_beats_left(self) -> Int {
+  if @side() is :high { 0 } else if @beat is 0 | 2 { 1 } else { 2 }
+}
+
 pub fn Wave.advance(edit self) { @beat = (@beat + 1) % beats_per_cycle }
 
 // Swaps the sides of all the beats to come.
