@@ -62,7 +62,7 @@ test "the lean is that of all the rounds since the last finding" {
 
 type Finding = more | fewer | no_gain
 
-// The rules in NOTES.md, kept as plain lists.
+// The rules in README.md and NOTES.md, kept as plain lists.
 data Model {
   findings: List<Finding> = [],  // Since the row last started over.
   leans: List<Int> = [],         // Of each unclear round since the last finding.

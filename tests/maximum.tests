@@ -76,7 +76,7 @@ test "changes that the wave doesn't reach change no advice" {
   expect ending(history[..96]) == (55, :more_is_better) and ending(history) == (65, :more_is_better)
 }
 
-test "the README's pool has to climb again after its failover" {
+test "a pool has to climb again after a failover" {
   var climber = Climber.new(Settings { ..usual, max_workers: 64 })
   expect ending(run(edit climber, 200, rising)).0 == 64
   climber.set_max_workers(20)

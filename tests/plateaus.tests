@@ -31,7 +31,7 @@ test "a sharded pool keeps the throughput of its best plateau" {
   expect work_per_second(sharded(wobble_percent: each(10, 5))[10_000..]) >= 60_000.0
 }
 
-// README.md gives these figures.
+// README.md gives the first of these figures.
 test "a flat pool is halved in thousands of intervals" {
   (wobble_percent, intervals) = each((10, 4608), (5, 8704))
   var climber = starting_at(200, wobble_percent)

@@ -3,7 +3,7 @@
 import climber { Advice, Climber, Interval, Reason, Settings }
 import ./histories { Changes, Pool, Row, Step }
 
-// The rules on shedding as README.md words them, on top of a climber that doesn't shed.
+// The rules on shedding as README.md and NOTES.md word them, on top of a climber that doesn't shed.
 type Model {
   plain: Climber,
   shed_after: Int,
